@@ -1,0 +1,100 @@
+// The pipes and zones of a site. A pipe can only branch from one that's already there, so the
+// pipes always form a tree with one supply.
+
+pub type Thousandths = Decimal(3)
+
+// A flow may be in any unit, as long as the whole site uses the same one. It's exact, so zones that
+// just fill a pipe never overload it by a rounding error.
+pub type Flow = Thousandths where 0 <= it <= 1_000_000
+
+pub type Minutes = Int where 0 <= it <= 1_000_000
+
+// What a zone needs in one night.
+pub data Watering { flow: Flow, total: Minutes, longest_run: Minutes, soak: Minutes }
+  where flow > 0, "the flow must be above 0",
+    longest_run > 0, "the longest run must be at least a minute"
+
+// Returns how long the zone has to stay off between runs. That's a minute even if it needs no soak,
+// since two runs that touched would be one stretched run.
+pub fn Watering.pause(self) -> Minutes { max(@soak, 1) }
+
+// `parent` is a position in the site's pipes, and is none for the supply.
+pub data Pipe { name: Text, limit: Flow, parent: Size? }
+
+// `pipe` is a position in the site's pipes.
+pub data Zone { name: Text, pipe: Size, needs: Watering }
+
+pub type Site {
+  pub readonly pipes: List<Pipe>,
+  pub readonly zones: List<Zone>,
+  pipe_positions: Map<Text, Size>,
+  zone_names: Set<Text>,
+}
+  claim every at, pipe in @pipes {
+    if pipe.parent is some(parent) { parent < at } else { at == 0 }
+  }
+  claim every zone in @zones { zone.pipe < @pipes.size }
+  claim every name, at in @pipe_positions { at < @pipes.size and @pipes[at].name == name }
+
+pub type SiteError = unknown_pipe(Text) | duplicate_pipe(Text) | duplicate_zone(Text)
+
+pub SiteError is Shown {
+  fn text(self) -> Text {
+    match self {
+      :unknown_pipe(name) => "there's no pipe named \"{name}\""
+      :duplicate_pipe(name) => "two pipes are named \"{name}\""
+      :duplicate_zone(name) => "two zones are named \"{name}\""
+    }
+  }
+}
+
+// Starts a site with the pipe that all of its water comes through.
+pub fn Site.new(supply: Str, limit: Flow) -> Site {
+  claim result.pipes == [Pipe { name: supply, limit, parent: none }] and result.zones.is_empty()
+
+  var pipe_positions = Map<Text, Size>()
+  pipe_positions[supply] = 0
+  Site {
+    pipes: [Pipe { name: supply, limit, parent: none }],
+    zones: [],
+    pipe_positions,
+    zone_names: Set(),
+  }
+}
+
+// Adds a pipe that branches from the one named `from`.
+pub fn Site.add_pipe(edit self, name: Str, from: Str, limit: Flow) fails SiteError {
+  claim if fails { identical(self, old self) }
+  claim if succeeds {
+    @pipes.last() is some(added)
+      and @pipes == old @pipes + [added]
+      and @zones == old @zones
+      and added.name == name
+      and added.limit == limit
+      and added.parent is some(parent)
+      and @pipes[parent].name == from
+  }
+
+  if @pipe_positions.has(name) { fail :duplicate_pipe(name) }
+  parent = @pipe_positions.get(from) else fail :unknown_pipe(from)
+  @pipes.push(Pipe { name, limit, parent })
+  @pipe_positions[name] = @pipes.size - 1
+}
+
+// Adds a zone at the end of the pipe named `pipe`.
+pub fn Site.add_zone(edit self, name: Str, pipe: Str, needs: Watering) fails SiteError {
+  claim if fails { identical(self, old self) }
+  claim if succeeds {
+    @zones.last() is some(added)
+      and @zones == old @zones + [added]
+      and @pipes == old @pipes
+      and added.name == name
+      and added.needs == needs
+      and @pipes[added.pipe].name == pipe
+  }
+
+  if @zone_names.has(name) { fail :duplicate_zone(name) }
+  position = @pipe_positions.get(pipe) else fail :unknown_pipe(pipe)
+  @zones.push(Zone { name, pipe: position, needs })
+  @zone_names.add(name)
+}

@@ -1,0 +1,24 @@
+const needs = Watering { flow: 12.5, total: 30, longest_run: 10, soak: 20 }
+
+test "pipes branch from the supply, and zones sit at their ends" {
+  var site = Site.new("main", 100)
+  site.add_pipe("north", from: "main", limit: 60)
+  site.add_pipe("beds", from: "north", limit: 20)
+  site.add_zone("roses", pipe: "beds", needs: needs)
+  expect site.pipes.map(pipe => pipe.parent) == [none, 0, 1]
+  expect site.zones == [Zone { name: "roses", pipe: 2, needs }]
+}
+
+test "a name that's unknown or already taken is refused" {
+  var site = Site.new("main", 100)
+  site.add_zone("roses", pipe: "main", needs: needs)
+  expect site.add_pipe("loop", from: "loop", limit: 1) fails :unknown_pipe("loop")
+  expect site.add_pipe("main", from: "main", limit: 1) fails :duplicate_pipe("main")
+  expect site.add_zone("lawn", pipe: "east", needs: needs) fails :unknown_pipe("east")
+  expect site.add_zone("roses", pipe: "main", needs: needs) fails :duplicate_zone("roses")
+}
+
+test "a zone that needs no soak still pauses for a minute" {
+  expect needs.pause() == 20
+  expect Watering { ..needs, soak: 0 }.pause() == 1
+}

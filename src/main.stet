@@ -1,0 +1,3 @@
+// The command comes once the library can plan a night.
+
+fn main() {}
