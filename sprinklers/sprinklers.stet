@@ -2,6 +2,7 @@
 
 pub module
 
+import ./rules
 import ./site
 
 pub type Zone = site.Zone
@@ -15,3 +16,6 @@ pub type Minutes = site.Minutes
 pub type Site = site.Site
 pub type SiteError = site.SiteError
 pub type Watering = site.Watering
+
+pub type Run = rules.Run
+pub type Window = rules.Window
