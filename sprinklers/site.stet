@@ -18,6 +18,18 @@ pub data Watering { flow: Flow, total: Minutes, longest_run: Minutes, soak: Minu
 // since two runs that touched would be one stretched run.
 pub fn Watering.pause(self) -> Minutes { max(@soak, 1) }
 
+// Returns the most minutes that the zone could run in a stretch of time, with the pipes to itself.
+pub fn Watering.most_in(self, minutes: Minutes) -> Int {
+  cycle = @longest_run + @pause()
+  minutes / cycle * @longest_run + min(minutes % cycle, @longest_run)
+}
+
+// Returns the fewest pauses that the zone needs in order to run for this many minutes.
+pub fn Watering.pauses_for(self, minutes: Minutes) -> Int { max(minutes - 1, 0) / @longest_run }
+
+// Returns the least time in which the zone could run for this many minutes.
+pub fn Watering.span_of(self, minutes: Minutes) -> Int { minutes + @pauses_for(minutes) * @pause() }
+
 // `parent` is a position in the site's pipes, and is none for the supply.
 pub data Pipe { name: Text, limit: Flow, parent: Size? }
 

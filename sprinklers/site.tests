@@ -22,3 +22,8 @@ test "a zone that needs no soak still pauses for a minute" {
   expect needs.pause() == 20
   expect Watering { ..needs, soak: 0 }.pause() == 1
 }
+
+test "the last run needs no pause after it" {
+  expect [0, 1, 10, 11, 30].map(minutes => needs.span_of(minutes)) == [0, 1, 10, 31, 70]
+  expect [0, 9, 30, 31, 70].map(minutes => needs.most_in(minutes)) == [0, 9, 10, 11, 30]
+}

@@ -1,0 +1,58 @@
+import ./samples { Sketch, needs, on_one_pipe }
+
+fn times(night: Plan) -> List<Text> {
+  night.timetable.map(runs => runs.map(run => "{run.start}-{run.end}").join(" "))
+}
+
+test "a zone waters in its longest runs, with a soak between them" {
+  night = plan(on_one_pipe(10, [needs(10, 25, 10, 20)]), 65)
+  expect times(night) == ["0-10 30-40 60-65"] and night.shortfalls == []
+}
+
+test "a zone is left short before its soak is shortened or its runs are stretched" {
+  night = plan(on_one_pipe(10, [needs(10, 25, 10, 20)]), 64)
+  expect times(night) == ["0-10 30-40 60-64"]
+  expect night.shortfalls == [Shortfall { zone: "zone 0", missing_minutes: 1 }]
+}
+
+test "zones overlap where the pipes allow, and otherwise use each other's pauses" {
+  zones = [needs(0.1, 20, 10, 10), needs(0.2, 20, 10, 10)]
+  expect times(plan(on_one_pipe(0.3, zones), 60)) == ["0-10 20-30", "0-10 20-30"]
+  expect times(plan(on_one_pipe(0.299, zones), 60)) == ["0-10 20-30", "10-20 30-40"]
+}
+
+test "zones on different branches take turns if a pipe above them is too small" {
+  var site = Site.new("main", 100)
+  site.add_pipe("north", from: "main", limit: 15)
+  for name in ["left", "right"] {
+    site.add_pipe(name, from: "north", limit: 50)
+    site.add_zone(name, pipe: name, needs: needs(10, 5, 5, 0))
+  }
+
+  site.add_zone("verge", pipe: "main", needs: needs(90, 5, 5, 0))
+  expect times(plan(site, 10)) == ["0-5", "5-10", "0-5"]
+}
+
+test "a run is cut short for a zone that can't wait" {
+  night = plan(on_one_pipe(10, [needs(10, 20, 20, 0), needs(10, 2, 1, 15)]), 22)
+  expect night.shortfalls == []
+}
+
+test "a zone that needs nothing gets nothing, and a site may have no zones" {
+  expect times(plan(on_one_pipe(1, [needs(10, 0, 10, 10)]), 60)) == [""]
+  expect plan(on_one_pipe(1, []), 1).shortfalls == []
+}
+
+test "the largest numbers don't overflow" {
+  most = 1_000_000
+  zones = [needs(1_000_000, most, most, most), needs(1_000_000, most, 1, most)]
+  night = plan(on_one_pipe(1_000_000, zones), 1440)
+  expect night.shortfalls.sum(short => short.missing_minutes) == 2 * most - 1440
+}
+
+type ShortWindow = Int where 1 <= it <= 90
+
+// `plan` panics if its timetable fails the check, so any plan at all is a pass.
+test "every site gets a safe timetable" (sketch: Sketch, window: ShortWindow) {
+  expect plan(sketch.site(), window).timetable.size == sketch.zones.size
+}
