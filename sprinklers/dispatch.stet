@@ -12,20 +12,31 @@ type Urgency = must_continue | must_start | running | waiting
 
 type Request { zone: Size, urgency: Urgency, slack: Int }
 
-pub fn dispatch(site: Site, window: Window) -> List<List<Run>> {
-  var progress = site.zones.map(zone => Progress { left: goal(zone.needs, window) })
+// Returns the minutes that each zone could get if it had the site to itself, up to its total.
+pub fn goals(site: Site, window: Window) -> List<Int> {
+  spare = empty_pipes(site)
+  site.zones.map(zone => {
+    if has_room(site, zone, spare) { min(zone.needs.total, zone.needs.most_in(window)) } else { 0 }
+  })
+}
+
+// A zone with a boost is treated as if it had that many fewer minutes to spare.
+pub fn dispatch(site: Site, window: Window, goals: [Int], boosts: [Int]) -> List<List<Run>> {
+  var progress = goals.map(left => Progress { left })
   for minute in 0..window {
     var requests = List<Request>()
     for at, zone in site.zones {
       urgency = progress[at].urgency(zone.needs, minute, window) else continue
       slack = window - minute - zone.needs.span_of(progress[at].left)
-      requests.push(Request { zone: at, urgency, slack })
+      requests.push(Request { zone: at, urgency, slack: slack - boosts[at] })
     }
 
     requests.sort_by(request => (Int(request.urgency), request.slack))
-    var spare = site.pipes.map(pipe => pipe.limit.units)
+    var spare = empty_pipes(site)
     for request in requests {
-      if take_flow(site, site.zones[request.zone], edit spare) {
+      zone = site.zones[request.zone]
+      if has_room(site, zone, spare) {
+        take_flow(site, zone, edit spare)
         progress[request.zone].water(minute)
       }
     }
@@ -33,9 +44,6 @@ pub fn dispatch(site: Site, window: Window) -> List<List<Run>> {
 
   progress.map(zone => zone.runs)
 }
-
-// A zone that can't finish even by itself aims for as much as it could get.
-fn goal(needs: Watering, window: Window) -> Int { min(needs.total, needs.most_in(window)) }
 
 // Returns none if the zone is finished, is soaking, or has reached the end of its longest run.
 fn Progress.urgency(self, needs: Watering, minute: Int, window: Window) -> Urgency? {
@@ -61,20 +69,23 @@ fn Progress.water(edit self, minute: Int) {
   }
 }
 
-// Takes the zone's flow from every pipe up to the supply, or from none if one of them is too full.
-fn take_flow(site: Site, zone: Zone, edit spare: List<Int>) -> Bool {
-  flow = zone.needs.flow.units
+// Returns the flow that each pipe has to spare when nothing is running, in thousandths.
+fn empty_pipes(site: Site) -> List<Int> { site.pipes.map(pipe => pipe.limit.units) }
+
+fn has_room(site: Site, zone: Zone, spare: [Int]) -> Bool {
   var next: Size? = zone.pipe
   while next is some(pipe) {
-    if spare[pipe] < flow { return false }
-    next = site.pipes[pipe].parent
-  }
-
-  next = zone.pipe
-  while next is some(pipe) {
-    spare[pipe] -= flow
+    if spare[pipe] < zone.needs.flow.units { return false }
     next = site.pipes[pipe].parent
   }
 
   true
+}
+
+fn take_flow(site: Site, zone: Zone, edit spare: List<Int>) {
+  var next: Size? = zone.pipe
+  while next is some(pipe) {
+    spare[pipe] -= zone.needs.flow.units
+    next = site.pipes[pipe].parent
+  }
 }

@@ -1,5 +1,6 @@
 // Sites for the tests to share.
 
+import random
 import ./site { Flow, Minutes, Site, Watering }
 
 pub fn needs(flow: Flow, total: Minutes, longest_run: Minutes, soak: Minutes) -> Watering {
@@ -33,4 +34,46 @@ pub fn Sketch.site(self) -> Site {
   }
 
   site
+}
+
+// Returns a site that's known to fit the window, with little to spare. It packs runs into the night
+// until no more go in, and each zone then asks for just the minutes that it got.
+pub fn packed_site(seed: Int, zone_count: Size, supply: Int, window: Size) -> Site {
+  var rng = random.new(seed), site = Site.new("pipe 0", Flow(supply))
+  for at in 1..=zone_count / 4 {
+    limit = rng.between(30, max(supply * 2 / 3, 40))
+    site.add_pipe("pipe {at}", "pipe {rng.below((at + 2) / 3)}", Flow(limit))
+  }
+
+  var spare = site.pipes.map(pipe => List.filled(window, pipe.limit.units))
+  for at in 0..zone_count {
+    pipe = rng.below(site.pipes.size)
+    flow = Flow(rng.between(8, 30))
+    (run, soak) = (rng.between(4, 20), rng.between(10, 60))
+    route = route_of(site, pipe)
+    var start = if rng.below(2) == 0 { 0 } else { rng.below(window / 2) }, total = 0
+    most = run * rng.between(2, 20)
+    while total < most and start + run <= window {
+      if route.all(each => spare[each][start..start + run].all(left => left >= flow.units)) {
+        for each in route {
+          for minute in start..start + run { spare[each][minute] -= flow.units }
+        }
+
+        total += run
+        start += run + soak
+      } else {
+        start += 1
+      }
+    }
+
+    site.add_zone("zone {at}", "pipe {pipe}", needs(flow, total, run, soak))
+  }
+
+  site
+}
+
+pub fn route_of(site: Site, pipe: Size) -> List<Size> {
+  var route: List<Size> = [pipe]
+  while site.pipes[route[route.size - 1]].parent is some(parent) { route.push(parent) }
+  route
 }

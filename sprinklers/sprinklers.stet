@@ -2,8 +2,8 @@
 
 pub module
 
-import ./dispatch
 import ./rules
+import ./search
 import ./site as sites
 
 pub type Thousandths = sites.Thousandths
@@ -16,6 +16,9 @@ pub type Site = sites.Site
 pub type SiteError = sites.SiteError
 pub type Run = rules.Run
 pub type Window = rules.Window
+pub type Attempts = search.Attempts
+
+pub const default_attempts = 200
 
 // `timetable` has each zone's runs, earliest first, in the order of the site's zones. It's safe to
 // run even if some zones are left short.
@@ -23,12 +26,13 @@ pub data Plan { timetable: List<List<Run>>, shortfalls: List<Shortfall> }
 
 pub data Shortfall { zone: Text, missing_minutes: Int }
 
-// Plans a night that lasts `window` minutes. The same site and window always give the same plan.
-pub fn plan(site: Site, window: Window) -> Plan {
+// Plans a night that lasts `window` minutes. It tries up to `attempts` timetables, and stops at the
+// first that fits. The same arguments always give the same plan.
+pub fn plan(site: Site, window: Window, attempts: Attempts = default_attempts) -> Plan {
   claim rules.is_safe(site, window, result.timetable)
   claim lists_shortfalls(site, result.timetable, result.shortfalls)
 
-  timetable = dispatch.dispatch(site, window)
+  timetable = search.best_timetable(site, window, attempts)
   if not rules.check(site, window, timetable) { panic("the planner made an unsafe timetable") }
   Plan { timetable, shortfalls: find_shortfalls(site, timetable) }
 }

@@ -1,0 +1,33 @@
+// Tries the night several times, and favors the zones that the earlier tries left short.
+
+import random
+import ./dispatch
+import ./rules { Run, Window }
+import ./site { Site }
+
+pub type Attempts = Int where it >= 1
+
+// These are in minutes, and were tuned on tightly packed nights like those in search.tests.
+const boost_when_short = 20
+const jitter = 20
+
+// Returns the timetable that misses the fewest minutes.
+pub fn best_timetable(site: Site, window: Window, attempts: Attempts) -> List<List<Run>> {
+  goals = dispatch.goals(site, window)
+  var boosts = List.filled(site.zones.size, 0), rng = random.new(1)
+  var best = List<List<Run>>(), fewest_missing = Int.max_value()
+  for _ in 0..attempts {
+    timetable = dispatch.dispatch(site, window, goals, boosts)
+    missing = List.filled_by(goals.size, at => goals[at] - rules.minutes_watered(timetable[at]))
+    if missing.sum() < fewest_missing { (best, fewest_missing) = (timetable, missing.sum()) }
+    if fewest_missing == 0 { break }
+
+    // Old boosts fade, and the jitter keeps the search from going round the same few orders.
+    for at, minutes in missing {
+      boosts[at] = boosts[at] * 9 / 10 + rng.below(jitter)
+      if minutes > 0 { boosts[at] += minutes + boost_when_short }
+    }
+  }
+
+  best
+}

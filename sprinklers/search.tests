@@ -1,0 +1,34 @@
+import ./samples { Sketch, needs, on_one_pipe, packed_site }
+
+fn missing_minutes(site: Site, window: Window, attempts: Attempts) -> Int {
+  timetable = best_timetable(site, window, attempts)
+  expect rules.check(site, window, timetable)
+  site.zones.sum(zone => zone.needs.total) - timetable.sum(runs => rules.minutes_watered(runs))
+}
+
+test "a later attempt fits a night that the first doesn't" {
+  // The first attempt starts the two longest zones, and then has no room to pair up the others.
+  site = on_one_pipe(10, [
+    needs(4, 10, 10, 60),
+    needs(4, 10, 10, 60),
+    needs(6, 9, 9, 60),
+    needs(6, 9, 9, 60),
+  ])
+  expect missing_minutes(site, 20, 1) > 0
+  expect missing_minutes(site, 20, 200) == 0
+}
+
+test "nearly all tightly packed nights are fitted" {
+  set_time_limit(120s)
+
+  var fitted = 0
+  for seed in 0..40 {
+    if missing_minutes(packed_site(seed, 16, 50, 420), 420, 200) == 0 { fitted += 1 }
+  }
+
+  expect fitted >= 38
+}
+
+test "more attempts never miss more minutes" (sketch: Sketch) {
+  expect missing_minutes(sketch.site(), 40, 5) <= missing_minutes(sketch.site(), 40, 1)
+}
