@@ -16,6 +16,11 @@ pub spec fn is_safe(site: Site, window: Int, timetable: [List<Run>]) -> Bool {
     and (every minute in 0..window { respects_pipes(site, timetable, minute) })
 }
 
+pub spec fn is_complete(site: Site, timetable: [List<Run>]) -> Bool {
+  timetable.size == site.zones.size
+    and every at, zone in site.zones { watered(timetable[at]) >= zone.needs.total }
+}
+
 pub spec fn respects_zone(needs: Watering, window: Int, runs: [Run]) -> Bool {
   (every run in runs {
     run.end <= window and run.end - run.start <= needs.longest_run

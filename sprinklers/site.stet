@@ -110,3 +110,10 @@ pub fn Site.add_zone(edit self, name: Str, pipe: Str, needs: Watering) fails Sit
   @zones.push(Zone { name, pipe: position, needs })
   @zone_names.add(name)
 }
+
+// Returns the positions of the pipes that a zone's water comes through, ending with the supply.
+pub fn Site.route(self, zone: Zone) -> List<Size> {
+  var route: List<Size> = [zone.pipe]
+  while @pipes[route[route.size - 1]].parent is some(parent) { route.push(parent) }
+  route
+}

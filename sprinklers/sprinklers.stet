@@ -2,6 +2,9 @@
 
 pub module
 
+import ./diagnosis
+import ./wording
+import ./reasons
 import ./rules
 import ./search
 import ./site as sites
@@ -16,13 +19,19 @@ pub type Site = sites.Site
 pub type SiteError = sites.SiteError
 pub type Run = rules.Run
 pub type Window = rules.Window
+pub type Reason = reasons.Reason
 pub type Attempts = search.Attempts
 
 pub const default_attempts = 200
 
 // `timetable` has each zone's runs, earliest first, in the order of the site's zones. It's safe to
 // run even if some zones are left short.
-pub data Plan { timetable: List<List<Run>>, shortfalls: List<Shortfall> }
+pub data Plan { timetable: List<List<Run>>, shortfalls: List<Shortfall>, verdict: Verdict }
+
+pub type Verdict =
+  | complete                  // Every zone gets its total.
+  | impossible(List<Reason>)  // No timetable could do that. Each reason is enough by itself.
+  | undecided                 // Some zones are short, but a timetable that fits may exist.
 
 pub data Shortfall { zone: Text, missing_minutes: Int }
 
@@ -31,10 +40,30 @@ pub data Shortfall { zone: Text, missing_minutes: Int }
 pub fn plan(site: Site, window: Window, attempts: Attempts = default_attempts) -> Plan {
   claim rules.is_safe(site, window, result.timetable)
   claim lists_shortfalls(site, result.timetable, result.shortfalls)
+  claim (result.verdict is :complete) == rules.is_complete(site, result.timetable)
+  claim if result.verdict is :impossible(found) {
+    reasons.is_impossible(site, window)
+      and found.size > 0
+      and every reason in found { reasons.holds(site, window, reason) }
+  }
 
   timetable = search.best_timetable(site, window, attempts)
   if not rules.check(site, window, timetable) { panic("the planner made an unsafe timetable") }
-  Plan { timetable, shortfalls: find_shortfalls(site, timetable) }
+  shortfalls = find_shortfalls(site, timetable)
+  if shortfalls.is_empty() { return Plan { timetable, shortfalls, verdict: :complete } }
+
+  found = diagnosis.find_reasons(site, window)
+  if found.is_empty() { return Plan { timetable, shortfalls, verdict: :undecided } }
+  for reason in found {
+    if not reasons.holds(site, window, reason) { panic("the planner gave a false reason") }
+  }
+
+  Plan { timetable, shortfalls, verdict: :impossible(found) }
+}
+
+// Puts a reason into words. Pass the site and the window that were planned.
+pub fn explain(site: Site, window: Window, reason: Reason) -> Text {
+  wording.explain(site, window, reason)
 }
 
 // Every zone that's short is listed, and no other.

@@ -56,3 +56,35 @@ type ShortWindow = Int where 1 <= it <= 90
 test "every site gets a safe timetable" (sketch: Sketch, window: ShortWindow) {
   expect plan(sketch.site(), window).timetable.size == sketch.zones.size
 }
+
+fn why_impossible(site: Site, window: Window) -> List<Text> {
+  :impossible(found) = plan(site, window).verdict else return []
+  found.map(reason => explain(site, window, reason))
+}
+
+test "a zone that overloads a pipe by itself is impossible, and the others are still watered" {
+  var site = Site.new("main", 12.5)
+  site.add_pipe("north", from: "main", limit: 15)
+  site.add_zone("lawn", pipe: "north", needs: needs(20, 5, 5, 0))
+  site.add_zone("roses", pipe: "north", needs: needs(12.5, 5, 5, 0))
+  site.add_zone("resting", pipe: "north", needs: needs(20, 0, 5, 0))
+  expect times(plan(site, 60)) == ["", "0-5", ""]
+  expect why_impossible(site, 60) == [`Zone "lawn" draws 20, but pipe "main" carries at most 12.5.`]
+}
+
+test "a zone whose runs and pauses outlast the window is impossible" {
+  site = on_one_pipe(10, [needs(10, 25, 10, 20)])
+  expect plan(site, 65).verdict == :complete
+  expect why_impossible(site, 64) == [
+    `Zone "zone 0" needs 25 min of water and 2 pauses of 20 min, 65 min in all, but the window is 64 min.`,
+  ]
+  expect why_impossible(on_one_pipe(10, [needs(10, 25, 25, 20)]), 24)
+    == [`Zone "zone 0" needs 25 min of water, but the window is 24 min.`]
+}
+
+test "a job that the planner fails to fit isn't called impossible" {
+  (small, large) = (needs(4, 10, 10, 60), needs(6, 9, 9, 60))
+  site = on_one_pipe(10, [small, small, large, large])
+  expect plan(site, 20, attempts: 1).verdict == :undecided
+  expect plan(site, 20).verdict == :complete
+}

@@ -1,0 +1,73 @@
+// The reasons that a job can be impossible, and the test that each has to pass before it's given.
+// It's proved that a reason which passes rules out every timetable, and not just the planner's.
+
+import ./rules { Run, Window, feeds, is_complete, is_safe, respects_zone, watered }
+import ./site { Site, Watering }
+
+part proofs/reasons
+
+// Zones and pipes are given by their positions in the site.
+pub type Reason =
+  | pipe_too_small(zone: Size, pipe: Size)  // The zone overloads the pipe all by itself.
+  | night_too_short(zone: Size)  // The zone's runs and pauses take longer than the window.
+
+// No safe timetable gives every zone its total.
+pub spec fn is_impossible(site: Site, window: Int) -> Bool {
+  every timetable: List<List<Run>> {
+    if is_safe(site, window, timetable) { not is_complete(site, timetable) }
+  }
+}
+
+pub fn holds(site: Site, window: Window, reason: Reason) -> Bool {
+  claim if result { is_impossible(site, window) }
+
+  match reason {
+    :pipe_too_small(zone, pipe) => is_pipe_too_small(site, window, zone, pipe)
+    :night_too_short(zone) => is_night_too_short(site, window, zone)
+  }
+}
+
+fn is_pipe_too_small(site: Site, window: Window, zone: Size, pipe: Size) -> Bool {
+  claim if result { is_impossible(site, window) }
+
+  if not is_fed_by(site, zone, pipe) { return false }
+  needs = site.zones[zone].needs
+  if needs.total == 0 or needs.flow <= site.pipes[pipe].limit { return false }
+  prove every timetable: List<List<Run>> {
+    if is_safe(site, window, timetable) { not is_complete(site, timetable) }
+  } by {
+    never_runs(site, window, timetable, zone, pipe)
+  }
+
+  true
+}
+
+fn is_night_too_short(site: Site, window: Window, zone: Size) -> Bool {
+  claim if result { is_impossible(site, window) }
+
+  if zone >= site.zones.size { return false }
+  needs = site.zones[zone].needs
+  if needs.total <= needs.most_in(window) { return false }
+  prove every timetable: List<List<Run>> {
+    if is_safe(site, window, timetable) { not is_complete(site, timetable) }
+  } by {
+    rest_is_limited(needs, window, timetable[zone], 0)
+  }
+
+  true
+}
+
+fn is_fed_by(site: Site, zone: Size, pipe: Size) -> Bool {
+  claim result == (zone < site.zones.size and feeds(site.pipes, pipe, site.zones[zone].pipe))
+
+  if zone >= site.zones.size { return false }
+  var at = site.zones[zone].pipe
+  while at != pipe {
+    invariant at < site.pipes.size
+    invariant feeds(site.pipes, pipe, at) == feeds(site.pipes, pipe, site.zones[zone].pipe)
+
+    at = site.pipes[at].parent else return false
+  }
+
+  true
+}
