@@ -4,12 +4,17 @@
 import ./rules { Run, Window, feeds, is_complete, is_safe, respects_zone, watered }
 import ./site { Site, Watering }
 
-part proofs/reasons
+part proofs/zones, proofs/pipes
 
 // Zones and pipes are given by their positions in the site.
 pub type Reason =
   | pipe_too_small(zone: Size, pipe: Size)  // The zone overloads the pipe all by itself.
   | night_too_short(zone: Size)  // The zone's runs and pauses take longer than the window.
+  | too_much_water(Crowd)  // The zones need more water than the pipe can carry in the time.
+
+// Zones that share a pipe, in the site's order, and the minute by which they compete for it. That's
+// the end of the window, or earlier if their soak pauses force them all to start early.
+pub data Crowd { pipe: Size, zones: List<Size>, deadline: Window }
 
 // No safe timetable gives every zone its total.
 pub spec fn is_impossible(site: Site, window: Int) -> Bool {
@@ -24,7 +29,23 @@ pub fn holds(site: Site, window: Window, reason: Reason) -> Bool {
   match reason {
     :pipe_too_small(zone, pipe) => is_pipe_too_small(site, window, zone, pipe)
     :night_too_short(zone) => is_night_too_short(site, window, zone)
+    :too_much_water(crowd) => is_too_much_water(site, window, crowd)
   }
+}
+
+// Returns the minutes that a zone has to get by the deadline, because they won't fit after it.
+pub fn minutes_due(needs: Watering, window: Window, deadline: Window) -> Int {
+  require deadline <= window
+
+  max(needs.total - needs.most_in(window - deadline), 0)
+}
+
+// Returns the water that the zones have to get by the deadline, in thousandths of a flow times
+// minutes.
+pub fn Crowd.water_due(self, site: Site, window: Window) -> Int {
+  @zones.sum(at => {
+    site.zones[at].needs.flow.units * minutes_due(site.zones[at].needs, window, @deadline)
+  })
 }
 
 fn is_pipe_too_small(site: Site, window: Window, zone: Size, pipe: Size) -> Bool {
@@ -52,6 +73,36 @@ fn is_night_too_short(site: Site, window: Window, zone: Size) -> Bool {
     if is_safe(site, window, timetable) { not is_complete(site, timetable) }
   } by {
     rest_is_limited(needs, window, timetable[zone], 0)
+  }
+
+  true
+}
+
+fn is_too_much_water(site: Site, window: Window, crowd: Crowd) -> Bool {
+  claim if result { is_impossible(site, window) }
+
+  if not is_crowd(site, window, crowd) { return false }
+  if crowd.water_due(site, window) <= site.pipes[crowd.pipe].limit.units * crowd.deadline {
+    return false
+  }
+
+  prove every timetable: List<List<Run>> {
+    if is_safe(site, window, timetable) { not is_complete(site, timetable) }
+  } by {
+    if is_complete(site, timetable) { due_water_fits(site, window, timetable, crowd) }
+  }
+
+  true
+}
+
+// Tests that every zone is fed by the pipe, and that none is counted twice.
+fn is_crowd(site: Site, window: Window, crowd: Crowd) -> Bool {
+  claim result == (crowd.deadline <= window and share_pipe(site, crowd.pipe, crowd.zones))
+
+  if crowd.deadline > window or crowd.pipe >= site.pipes.size { return false }
+  for at, zone in crowd.zones {
+    if not is_fed_by(site, zone, crowd.pipe) { return false }
+    if at > 0 and crowd.zones[at - 1] >= zone { return false }
   }
 
   true

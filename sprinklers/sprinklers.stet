@@ -20,6 +20,7 @@ pub type SiteError = sites.SiteError
 pub type Run = rules.Run
 pub type Window = rules.Window
 pub type Reason = reasons.Reason
+pub type Crowd = reasons.Crowd
 pub type Attempts = search.Attempts
 
 pub const default_attempts = 200
@@ -52,13 +53,26 @@ pub fn plan(site: Site, window: Window, attempts: Attempts = default_attempts) -
   shortfalls = find_shortfalls(site, timetable)
   if shortfalls.is_empty() { return Plan { timetable, shortfalls, verdict: :complete } }
 
+  found = confirmed_reasons(site, window)
+  Plan {
+    timetable,
+    shortfalls,
+    verdict: if found.is_empty() { :undecided } else { :impossible(found) },
+  }
+}
+
+fn confirmed_reasons(site: Site, window: Window) -> List<Reason> {
+  claim every reason in result { reasons.holds(site, window, reason) }
+  claim if result.size > 0 { reasons.is_impossible(site, window) }
+
   found = diagnosis.find_reasons(site, window)
-  if found.is_empty() { return Plan { timetable, shortfalls, verdict: :undecided } }
-  for reason in found {
+  for at, reason in found {
+    invariant if at > 0 { reasons.is_impossible(site, window) }
+
     if not reasons.holds(site, window, reason) { panic("the planner gave a false reason") }
   }
 
-  Plan { timetable, shortfalls, verdict: :impossible(found) }
+  found
 }
 
 // Puts a reason into words. Pass the site and the window that were planned.

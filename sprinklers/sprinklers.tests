@@ -88,3 +88,22 @@ test "a job that the planner fails to fit isn't called impossible" {
   expect plan(site, 20, attempts: 1).verdict == :undecided
   expect plan(site, 20).verdict == :complete
 }
+
+test "more water than a pipe can carry in the window is impossible" {
+  site = on_one_pipe(10, [needs(5, 30, 30, 0), needs(5, 30, 30, 0), needs(2.5, 4, 4, 0)])
+  expect why_impossible(site, 30) == [
+    `In the window of 30 min, "zone 0" needs 30 min at 5, "zone 1" needs 30 min at 5, `
+      + `"zone 2" needs 4 min at 2.5. As pipe "main" carries at most 10, `
+      + "that much water takes at least 31 min.",
+  ]
+}
+
+test "zones whose pauses make them all start early can be impossible with the pipe mostly idle" {
+  site = on_one_pipe(10, [needs(10, 20, 10, 60), needs(10, 20, 10, 60), needs(1, 5, 5, 0)])
+  expect plan(site, 90).verdict == :complete
+  expect why_impossible(site, 89) == [
+    "In the first 19 min, to leave time for later runs and pauses, "
+      + `"zone 0" needs 10 min at 10, "zone 1" needs 10 min at 10. `
+      + `As pipe "main" carries at most 10, that much water takes at least 20 min.`,
+  ]
+}

@@ -1,6 +1,6 @@
 // Puts a reason into words, with the numbers that a groundskeeper needs to check it.
 
-import ./reasons { Reason }
+import ./reasons { Crowd, Reason }
 import ./rules { Window }
 import ./site { Flow, Site }
 
@@ -22,7 +22,28 @@ pub fn explain(site: Site, window: Window, reason: Reason) -> Text {
 
       "{text}, but the window is {window} min."
     }
+    :too_much_water(crowd) => {
+      minutes = crowd.water_due(site, window).ceil_div(site.pipes[crowd.pipe].limit.units)
+      "{crowd_text(site, window, crowd)} As {pipe_text(site, crowd.pipe)}, "
+        + "that much water takes at least {minutes} min."
+    }
   }
+}
+
+fn crowd_text(site: Site, window: Window, crowd: Crowd) -> Text {
+  shares = crowd.zones.map(at => {
+    zone = site.zones[at]
+    minutes = reasons.minutes_due(zone.needs, window, crowd.deadline)
+    "\"{zone.name}\" needs {minutes} min at {flow_text(zone.needs.flow)}"
+  })
+
+  when = if crowd.deadline == window {
+    "In the window of {window} min"
+  } else {
+    "In the first {crowd.deadline} min, to leave time for later runs and pauses"
+  }
+
+  "{when}, {shares.join(", ")}."
 }
 
 fn pipe_text(site: Site, pipe: Size) -> Text {

@@ -1,3 +1,4 @@
+// Why a zone can't get more than its pipes, its longest run and its pauses allow.
 part of reasons
 
 // A zone that overloads a pipe by itself has no runs in a safe timetable.
