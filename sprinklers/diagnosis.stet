@@ -41,14 +41,59 @@ fn narrowest_pipe(site: Site, zone: Zone) -> Size {
 
 // Tries the latest deadlines first, since a reason about the whole night is the easiest to follow.
 fn pipe_reason(site: Site, window: Window, pipe: Size, zones: [Size]) -> Reason? {
-  limit = site.pipes[pipe].limit
-  var crowd = Crowd { pipe, zones: copy zones, deadline: window }
+  limit = site.pipes[pipe].limit.units
+  var demands = zones.map(zone => Demand { zone, flow: site.zones[zone].needs.flow.units })
+  demands.sort_by(demand => -demand.flow)
   for deadline in reverse 1..=window {
-    crowd.deadline = deadline
-    crowd.zones.retain(at => reasons.minutes_due(site.zones[at].needs, window, deadline) > 0)
-    if crowd.zones.sum(at => site.zones[at].needs.flow.units) <= limit.units { break }
-    if crowd.water_due(site, window) > limit.units * deadline { return :too_much_water(crowd) }
+    for edit demand in demands {
+      demand.minutes = reasons.minutes_due(site.zones[demand.zone].needs, window, deadline)
+    }
+
+    demands.retain(demand => demand.minutes > 0)
+    if demands.sum(demand => demand.flow) <= limit { break }
+    if demands.sum(demand => demand.flow * demand.minutes) > limit * deadline {
+      return :too_much_water(crowd_of(pipe, demands, deadline))
+    }
+
+    if worst_queue(demands, limit) is some(queue) and queue.minutes > deadline {
+      return :too_many_turns(crowd_of(pipe, demands[..queue.size], deadline), queue.at_once)
+    }
   }
 
   none
+}
+
+// The minutes that a zone has to get by some deadline, and its flow in thousandths.
+type Demand { zone: Size, flow: Int, minutes: Int = 0 }
+
+// The first `size` demands fit only `at_once` at a time, and so take at least `minutes`.
+type Queue { size: Size, at_once: Size, minutes: Int }
+
+// The demands have the largest flow first, and each fits the pipe by itself. A small zone can make
+// the bound weaker by fitting beside the others, so this tries leaving out each number of them.
+fn worst_queue(demands: [Demand], limit: Int) -> Queue? {
+  var worst: Queue? = none, total_minutes = 0
+  var first_fitting = 0, fitting_flow = 0
+  for at, demand in demands {
+    total_minutes += demand.minutes
+
+    // The most that fit at once are the smallest so far, which are those from `first_fitting` on.
+    fitting_flow += demand.flow
+    while fitting_flow > limit {
+      fitting_flow -= demands[first_fitting].flow
+      first_fitting += 1
+    }
+
+    at_once = at + 1 - first_fitting
+    minutes = total_minutes.ceil_div(at_once)
+    if first_fitting > 0 and minutes > (worst?.minutes else 0) {
+      worst = Queue { size: at + 1, at_once, minutes }
+    }
+  }
+
+  worst
+}
+
+fn crowd_of(pipe: Size, demands: [Demand], deadline: Window) -> Crowd {
+  Crowd { pipe, zones: demands.map(demand => demand.zone).sorted(), deadline }
 }

@@ -11,6 +11,7 @@ pub type Reason =
   | pipe_too_small(zone: Size, pipe: Size)  // The zone overloads the pipe all by itself.
   | night_too_short(zone: Size)  // The zone's runs and pauses take longer than the window.
   | too_much_water(Crowd)  // The zones need more water than the pipe can carry in the time.
+  | too_many_turns(Crowd, at_once: Size)  // So few fit at once that their turns take too long.
 
 // Zones that share a pipe, in the site's order, and the minute by which they compete for it. That's
 // the end of the window, or earlier if their soak pauses force them all to start early.
@@ -30,6 +31,7 @@ pub fn holds(site: Site, window: Window, reason: Reason) -> Bool {
     :pipe_too_small(zone, pipe) => is_pipe_too_small(site, window, zone, pipe)
     :night_too_short(zone) => is_night_too_short(site, window, zone)
     :too_much_water(crowd) => is_too_much_water(site, window, crowd)
+    :too_many_turns(crowd, at_once) => is_too_many_turns(site, window, crowd, at_once)
   }
 }
 
@@ -46,6 +48,11 @@ pub fn Crowd.water_due(self, site: Site, window: Window) -> Int {
   @zones.sum(at => {
     site.zones[at].needs.flow.units * minutes_due(site.zones[at].needs, window, @deadline)
   })
+}
+
+// Returns the minutes that the zones have to get by the deadline, added together.
+pub fn Crowd.time_due(self, site: Site, window: Window) -> Int {
+  @zones.sum(at => minutes_due(site.zones[at].needs, window, @deadline))
 }
 
 fn is_pipe_too_small(site: Site, window: Window, zone: Size, pipe: Size) -> Bool {
@@ -90,6 +97,30 @@ fn is_too_much_water(site: Site, window: Window, crowd: Crowd) -> Bool {
     if is_safe(site, window, timetable) { not is_complete(site, timetable) }
   } by {
     if is_complete(site, timetable) { due_water_fits(site, window, timetable, crowd) }
+  }
+
+  true
+}
+
+fn is_too_many_turns(site: Site, window: Window, crowd: Crowd, at_once: Size) -> Bool {
+  claim if result { is_impossible(site, window) }
+
+  if not is_crowd(site, window, crowd) or at_once >= crowd.zones.size { return false }
+
+  // This is the sum of the `at_once + 1` smallest flows. It's written as that many of the pivot,
+  // less what the smaller flows lack, which is a lower bound for any pivot. So the sort needs no
+  // proof.
+  pivot = crowd.zones.map(at => site.zones[at].needs.flow.units).sorted()[at_once]
+  lack = crowd.zones.sum(at => max(pivot - site.zones[at].needs.flow.units, 0))
+  if (at_once + 1) * pivot - lack <= site.pipes[crowd.pipe].limit.units { return false }
+
+  if crowd.time_due(site, window) <= at_once * crowd.deadline { return false }
+  prove every timetable: List<List<Run>> {
+    if is_safe(site, window, timetable) { not is_complete(site, timetable) }
+  } by {
+    if is_complete(site, timetable) {
+      due_time_fits(site, window, timetable, crowd, at_once, pivot)
+    }
   }
 
   true

@@ -107,3 +107,13 @@ test "zones whose pauses make them all start early can be impossible with the pi
       + `As pipe "main" carries at most 10, that much water takes at least 20 min.`,
   ]
 }
+
+test "zones that have to take turns can be impossible with water to spare" {
+  site = on_one_pipe(10, [needs(6, 20, 20, 0), needs(1, 5, 5, 0), needs(5, 11, 11, 0)])
+  expect plan(site, 31).verdict == :complete
+  expect why_impossible(site, 30) == [
+    `In the window of 30 min, "zone 0" needs 20 min at 6, "zone 2" needs 11 min at 5. `
+      + `As pipe "main" carries at most 10, only 1 of them can run at a time, `
+      + "which takes at least 31 min.",
+  ]
+}

@@ -27,6 +27,11 @@ pub fn explain(site: Site, window: Window, reason: Reason) -> Text {
       "{crowd_text(site, window, crowd)} As {pipe_text(site, crowd.pipe)}, "
         + "that much water takes at least {minutes} min."
     }
+    :too_many_turns(crowd, at_once) => {
+      minutes = crowd.time_due(site, window).ceil_div(at_once)
+      "{crowd_text(site, window, crowd)} As {pipe_text(site, crowd.pipe)}, "
+        + "only {at_once} of them can run at a time, which takes at least {minutes} min."
+    }
   }
 }
 

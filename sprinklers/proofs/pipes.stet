@@ -156,3 +156,74 @@ proof fn due_water_fits(site: Site, window: Window, timetable: [List<Run>], crow
     due_is_met(site, window, timetable, zone, crowd.deadline)
   }
 }
+
+// Any `at_once + 1` of the zones would overload the pipe.
+spec fn admits_at_most(site: Site, crowd: Crowd, at_once: Int, pivot: Int) -> Bool {
+  pivot >= 0
+    and (at_once + 1) * pivot - crowd.zones.sum(zone => max(pivot - flow_of(site, zone), 0))
+      > site.pipes[crowd.pipe].limit.units
+}
+
+proof fn flow_is_near_pivot(
+  site: Site,
+  timetable: [List<Run>],
+  zones: [Size],
+  minute: Int,
+  pivot: Int,
+) {
+  claim pivot * zones.sum(zone => on(timetable, zone, minute))
+    <= zones.sum(zone => flow_of(site, zone) * on(timetable, zone, minute))
+      + zones.sum(zone => max(pivot - flow_of(site, zone), 0))
+  decreases zones.size
+
+  if zones.size > 0 {
+    flow_is_near_pivot(site, timetable, zones[..zones.size - 1], minute, pivot)
+  }
+}
+
+proof fn time_is_limited(
+  site: Site,
+  window: Int,
+  timetable: [List<Run>],
+  crowd: Crowd,
+  at_once: Int,
+  pivot: Int,
+  deadline: Int,
+) {
+  require is_safe(site, window, timetable), share_pipe(site, crowd.pipe, crowd.zones)
+  require admits_at_most(site, crowd, at_once, pivot), 0 <= deadline <= window
+  claim crowd.zones.sum(zone => minutes_on(timetable, zone, deadline)) <= at_once * deadline
+  decreases deadline
+
+  if deadline > 0 {
+    time_is_limited(site, window, timetable, crowd, at_once, pivot, deadline - 1)
+    crowd_fits_pipe(site, window, timetable, crowd, deadline - 1)
+    flow_is_near_pivot(site, timetable, crowd.zones, deadline - 1, pivot)
+    prove crowd.zones.sum(zone => on(timetable, zone, deadline - 1)) <= at_once
+    prove crowd.zones.sum(zone => minutes_on(timetable, zone, deadline))
+      == crowd.zones.sum(zone => minutes_on(timetable, zone, deadline - 1))
+        + crowd.zones.sum(zone => on(timetable, zone, deadline - 1))
+  }
+}
+
+proof fn due_time_fits(
+  site: Site,
+  window: Window,
+  timetable: [List<Run>],
+  crowd: Crowd,
+  at_once: Int,
+  pivot: Int,
+) {
+  require is_safe(site, window, timetable), is_complete(site, timetable)
+  require share_pipe(site, crowd.pipe, crowd.zones), crowd.deadline <= window
+  require admits_at_most(site, crowd, at_once, pivot)
+  claim crowd.time_due(site, window) <= at_once * crowd.deadline
+
+  time_is_limited(site, window, timetable, crowd, at_once, pivot, crowd.deadline)
+  prove every zone in crowd.zones {
+    minutes_due(site.zones[zone].needs, window, crowd.deadline)
+      <= minutes_on(timetable, zone, crowd.deadline)
+  } by {
+    due_is_met(site, window, timetable, zone, crowd.deadline)
+  }
+}
