@@ -1,0 +1,108 @@
+// These tests run the real main on a simulated machine.
+import server/scenarios { CommandResult, run_command }
+
+const park: [u8] = embed "../examples/park.json"
+
+fn with_park(scene: fn(Text)) {
+  text = park.utf8_lossy()
+  scenarios.run(main, autostart: false, files: [("park.json", text)], () => scene(text))
+}
+
+// Two small zones and two large ones, which only fit if each small one runs beside a large one.
+fn pairs(first_name: Str = "a") -> Text {
+  zones = [(first_name, 4, 10), ("b", 4, 10), ("c", 6, 9), ("d", 6, 9)].map(
+    ((name, flow, total)) => {
+      `{"name": "`
+        + name
+        + `", "pipe": "main", "soak": 60, `
+        + "\"flow\": {flow}, \"total\": {total}, \"longest_run\": {total}}"
+    }
+  )
+
+  `{"window": {"start": "23:50", "end": "00:10"}, "pipes": [{"name": "main", "limit": 10}], `
+    + "\"zones\": [{zones.join(", ")}]}"
+}
+
+test "a night that fits" with scenarios {
+  with_park(text => {
+    expected = """
+      On     Off    Min  Zone
+      23:00  23:10   10  Bowling green
+      23:10  23:22   12  Rose beds
+      23:10  23:35   25  Pitch
+      23:40  23:50   10  Bowling green
+      23:50  00:02   12  Rose beds
+      23:50  00:15   25  Pitch
+      00:20  00:30   10  Bowling green
+
+      Every zone is fully watered.
+
+      """
+    expect run_command("park.json") == CommandResult { stdout: expected }
+    expect run_command("", input: text) == CommandResult { stdout: expected }
+  })
+}
+
+test "an impossible night still gets a timetable, with the zones left short and the reason"
+    with scenarios {
+  with_park(text => {
+    expected = """
+      On     Off    Min  Zone
+      23:00  23:10   10  Bowling green
+      23:10  23:22   12  Rose beds
+      23:10  23:35   25  Pitch
+      23:40  23:50   10  Bowling green
+      23:50  00:02   12  Rose beds
+      23:50  00:15   25  Pitch
+      00:20  00:25    5  Bowling green
+
+      Left short:
+        "Bowling green" by 5 min
+
+      No timetable can fit everything:
+        Zone "Bowling green" needs 30 min of water and 2 pauses of 30 min, 90 min in all, but the window is 85 min.
+
+      """
+    expect run_command("", input: text.replace("00:45", "00:25"))
+      == CommandResult { exit_code: 3, stdout: expected }
+  })
+}
+
+test "a night that wasn't fitted isn't called impossible" with scenarios {
+  with_park(_ => {
+    expected = """
+      On     Off    Min  Zone
+      23:50  00:00   10  a
+      23:50  00:00   10  b
+      00:00  00:09    9  c
+      00:09  00:10    1  d
+
+      Left short:
+        "d" by 8 min
+
+      No timetable was found that fits everything, but one may exist.
+
+      """
+    expect run_command("--attempts 1", input: pairs())
+      == CommandResult { exit_code: 1, stdout: expected }
+    expect run_command("", input: pairs()).exit_code == 0
+  })
+}
+
+test "a name can't add a line or control the terminal" with scenarios {
+  with_park(text => {
+    forged = text.replace("Pitch", `x\nEvery zone is fully watered.\u001b`).replace("70", "700")
+    output = run_command("", input: forged).stdout
+    expect not output.contains("\nEvery") and not output.bytes.has(27)
+  })
+}
+
+test "bad input prints no timetable" with scenarios {
+  with_park(text => {
+    expect run_command("x")
+      == CommandResult { exit_code: 2, stderr: "sprinklers: \"x\": no such file or folder\n" }
+    expect run_command("", input: text.replace("22.5", "0"))
+      == CommandResult { exit_code: 2, stderr: "sprinklers: \"zones[1].flow\": must be above 0\n" }
+    expect run_command("park.json --attempts 0").exit_code == 2
+  })
+}

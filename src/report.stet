@@ -1,0 +1,60 @@
+// Writes a plan out for a groundskeeper to read.
+
+import printf
+import sprinklers { Plan }
+import unicode
+import ./job { Job }
+
+pub fn report(job: Job, plan: Plan) -> Text {
+  var lines = List<Text>()
+  match plan.verdict {
+    :complete => lines.push("Every zone is fully watered.")
+    :undecided => {
+      lines.extend(shortfall_lines(plan))
+      lines.push("No timetable was found that fits everything, but one may exist.")
+    }
+    :impossible(reasons) => {
+      lines.extend(shortfall_lines(plan))
+      lines.push("No timetable can fit everything:")
+      for reason in reasons {
+        lines.push("  {sprinklers.explain(job.site, job.window, reason)}")
+      }
+    }
+  }
+
+  // Names come from the file, and mustn't be able to add lines or to control the terminal.
+  summary = lines.map(line => printf.replace_control_chars(line)).join("\n")
+  "{timetable(job, plan)}\n{summary}\n"
+}
+
+// Lists the runs by their starts. Those that start together keep the order of the file.
+fn timetable(job: Job, plan: Plan) -> Text {
+  var runs = List<(sprinklers.Run, Size)>()
+  for zone, zone_runs in plan.timetable {
+    for run in zone_runs { runs.push((run, zone)) }
+  }
+
+  runs.sort_by(((run, _)) => run.start)
+  var rows: List<List<Text>> = [["On", "Off", "Min", "Zone"]]
+  for (run, zone) in runs {
+    minutes = run.end - run.start
+    rows.push([
+      job.clock_time(run.start),
+      job.clock_time(run.end),
+      "{minutes}",
+      job.site.zones[zone].name,
+    ])
+  }
+
+  unicode.format_table(rows, [:left, :left, :right])
+}
+
+fn shortfall_lines(plan: Plan) -> List<Text> {
+  var lines: List<Text> = ["Left short:"]
+  for short in plan.shortfalls {
+    lines.push("  \"{short.zone}\" by {short.missing_minutes} min")
+  }
+
+  lines.push("")
+  lines
+}
