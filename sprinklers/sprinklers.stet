@@ -48,17 +48,26 @@ pub fn plan(site: Site, window: Window, attempts: Attempts = default_attempts) -
       and every reason in found { reasons.holds(site, window, reason) }
   }
 
-  timetable = search.best_timetable(site, window, attempts)
+  found = confirmed_reasons(site, window)
+  timetable = search.best_timetable(site, window, useful_attempts(attempts, found))
   if not rules.check(site, window, timetable) { panic("the planner made an unsafe timetable") }
   shortfalls = find_shortfalls(site, timetable)
-  if shortfalls.is_empty() { return Plan { timetable, shortfalls, verdict: :complete } }
-
-  found = confirmed_reasons(site, window)
-  Plan {
-    timetable,
-    shortfalls,
-    verdict: if found.is_empty() { :undecided } else { :impossible(found) },
+  verdict: Verdict = if shortfalls.is_empty() {
+    :complete
+  } else if found.is_empty() {
+    :undecided
+  } else {
+    :impossible(found)
   }
+
+  Plan { timetable, shortfalls, verdict }
+}
+
+// With a pipe that's known to be overcrowded, no attempt can end the search, and more of them only
+// trim the shortfall. A zone that's impossible by itself doesn't stop the others from fitting.
+fn useful_attempts(attempts: Attempts, found: [Reason]) -> Attempts {
+  is_overcrowded = found.any(reason => reason is :too_much_water(_) | :too_many_turns(_, _))
+  if is_overcrowded { attempts.ceil_div(10) } else { attempts }
 }
 
 fn confirmed_reasons(site: Site, window: Window) -> List<Reason> {

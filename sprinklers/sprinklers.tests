@@ -117,3 +117,10 @@ test "zones that have to take turns can be impossible with water to spare" {
       + "which takes at least 31 min.",
   ]
 }
+
+test "only an overcrowded pipe cuts the search short" {
+  crowd = Crowd { pipe: 0, zones: [0, 1], deadline: 10 }
+  expect useful_attempts(200, [:night_too_short(0), :pipe_too_small(1, 0)]) == 200
+  expect useful_attempts(200, [:too_much_water(crowd)]) == 20
+  expect useful_attempts(1, [:too_many_turns(crowd, 1)]) == 1
+}
