@@ -21,6 +21,7 @@ pub type Run = rules.Run
 pub type Window = rules.Window
 pub type Reason = reasons.Reason
 pub type Crowd = reasons.Crowd
+pub type Explanation = wording.Explanation
 pub type Attempts = search.Attempts
 
 pub const default_attempts = 200
@@ -85,7 +86,7 @@ fn confirmed_reasons(site: Site, window: Window) -> List<Reason> {
 }
 
 // Puts a reason into words. Pass the site and the window that were planned.
-pub fn explain(site: Site, window: Window, reason: Reason) -> Text {
+pub fn explain(site: Site, window: Window, reason: Reason) -> Explanation {
   wording.explain(site, window, reason)
 }
 

@@ -52,14 +52,25 @@ test "the largest numbers don't overflow" {
 
 type ShortWindow = Int where 1 <= it <= 90
 
-// `plan` panics if its timetable fails the check, so any plan at all is a pass.
-test "every site gets a safe timetable" (sketch: Sketch, window: ShortWindow) {
+// `plan` panics if its timetable or a reason fails its check.
+test "every site gets a safe timetable, and reasons that can be put into words" (
+  sketch: Sketch,
+  window: ShortWindow,
+) {
   expect plan(sketch.site(), window).timetable.size == sketch.zones.size
+  expect why_impossible(sketch.site(), window).all(line => not line.is_empty())
 }
 
 fn why_impossible(site: Site, window: Window) -> List<Text> {
   :impossible(found) = plan(site, window).verdict else return []
-  found.map(reason => explain(site, window, reason))
+  var lines = List<Text>()
+  for reason in found {
+    explanation = explain(site, window, reason)
+    lines.push(explanation.summary)
+    lines.extend(explanation.details)
+  }
+
+  lines
 }
 
 test "a zone that overloads a pipe by itself is impossible, and the others are still watered" {
@@ -92,9 +103,11 @@ test "a job that the planner fails to fit isn't called impossible" {
 test "more water than a pipe can carry in the window is impossible" {
   site = on_one_pipe(10, [needs(5, 30, 30, 0), needs(5, 30, 30, 0), needs(2.5, 4, 4, 0)])
   expect why_impossible(site, 30) == [
-    `In the window of 30 min, "zone 0" needs 30 min at 5, "zone 1" needs 30 min at 5, `
-      + `"zone 2" needs 4 min at 2.5. As pipe "main" carries at most 10, `
-      + "that much water takes at least 31 min.",
+    `Pipe "main" carries at most 10, so this much water takes at least 31 min, `
+      + "but the window is 30 min.",
+    `"zone 0": 30 min at 5`,
+    `"zone 1": 30 min at 5`,
+    `"zone 2": 4 min at 2.5`,
   ]
 }
 
@@ -102,9 +115,10 @@ test "zones whose pauses make them all start early can be impossible with the pi
   site = on_one_pipe(10, [needs(10, 20, 10, 60), needs(10, 20, 10, 60), needs(1, 5, 5, 0)])
   expect plan(site, 90).verdict == :complete
   expect why_impossible(site, 89) == [
-    "In the first 19 min, to leave time for later runs and pauses, "
-      + `"zone 0" needs 10 min at 10, "zone 1" needs 10 min at 10. `
-      + `As pipe "main" carries at most 10, that much water takes at least 20 min.`,
+    `Pipe "main" carries at most 10, so this much water takes at least 20 min, `
+      + "but only the first 19 min will do, to leave time for later runs and pauses.",
+    `"zone 0": 10 min at 10`,
+    `"zone 1": 10 min at 10`,
   ]
 }
 
@@ -112,9 +126,10 @@ test "zones that have to take turns can be impossible with water to spare" {
   site = on_one_pipe(10, [needs(6, 20, 20, 0), needs(1, 5, 5, 0), needs(5, 11, 11, 0)])
   expect plan(site, 31).verdict == :complete
   expect why_impossible(site, 30) == [
-    `In the window of 30 min, "zone 0" needs 20 min at 6, "zone 2" needs 11 min at 5. `
-      + `As pipe "main" carries at most 10, only 1 of them can run at a time, `
-      + "which takes at least 31 min.",
+    `Pipe "main" carries at most 10, so these zones run at most 1 at a time `
+      + "and take at least 31 min, but the window is 30 min.",
+    `"zone 0": 20 min at 6`,
+    `"zone 2": 11 min at 5`,
   ]
 }
 

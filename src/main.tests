@@ -68,6 +68,24 @@ test "an impossible night still gets a timetable, with the zones left short and 
   })
 }
 
+test "a reason about a pipe lists the zones that crowd it" with scenarios {
+  with_park(text => {
+    result = run_command(
+      "",
+      input: text.replace("100", "70").replace("22.5", "30").replace("00:45", "00:40"),
+    )
+    expect result.exit_code == 3
+    expect result.stdout.ends_with("""
+      No timetable can fit everything:
+        Pipe "main" carries at most 70, so these zones run at most 1 at a time and take at least 104 min, but the window is 100 min.
+          "Bowling green": 30 min at 45
+          "Rose beds": 24 min at 30
+          "Pitch": 50 min at 70
+
+      """)
+  })
+}
+
 test "a night that wasn't fitted isn't called impossible" with scenarios {
   with_park(_ => {
     expected = """

@@ -17,7 +17,9 @@ pub fn report(job: Job, plan: Plan) -> Text {
       lines.extend(shortfall_lines(plan))
       lines.push("No timetable can fit everything:")
       for reason in reasons {
-        lines.push("  {sprinklers.explain(job.site, job.window, reason)}")
+        explanation = sprinklers.explain(job.site, job.window, reason)
+        lines.push("  {explanation.summary}")
+        for detail in explanation.details { lines.push("    {detail}") }
       }
     }
   }
