@@ -3,11 +3,11 @@
 pub module
 
 import ./diagnosis
-import ./wording
 import ./reasons
 import ./rules
 import ./search
 import ./site as sites
+import ./wording
 
 pub type Thousandths = sites.Thousandths
 pub type Flow = sites.Flow
@@ -39,6 +39,9 @@ pub data Shortfall { zone: Text, missing_minutes: Int }
 
 // Plans a night that lasts `window` minutes. It tries up to `attempts` timetables, and stops at the
 // first that fits. The same arguments always give the same plan.
+//
+// The timetable and the reasons are checked before they're returned. A failed check would be a bug
+// in the planner, and is a panic.
 pub fn plan(site: Site, window: Window, attempts: Attempts = default_attempts) -> Plan {
   claim rules.is_safe(site, window, result.timetable)
   claim lists_shortfalls(site, result.timetable, result.shortfalls)
