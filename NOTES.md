@@ -12,3 +12,14 @@
 4. Nothing runs outside my window.
 5. Every zone that's left short is named, with the minutes that it's missing.
 6. I'm told that the job is impossible only if it is, and then I'm told why.
+
+## Other rules
+- A run may be shorter than the zone's longest, down to a minute, and the full soak pause still follows it. The last run needs no pause before the window ends.
+- One zone may start at the very minute that another stops. No time is allowed for valves to close.
+- A zone may be on a pipe that also has branches.
+- A zone whose total is 0 gets no runs, and never makes a job impossible. A pipe whose limit is 0 is closed.
+- When not everything fits, the timetable is the one tried that misses the fewest minutes in all. The shortfall isn't shared out evenly, so a zone may get nothing.
+- A zone that's impossible by itself is left out of the reasons about its pipes, and each pipe gets at most one reason. So mending the reasons given may bring up another.
+- If a pipe is shown to be overcrowded, only a tenth of the attempts are made, rounded up.
+- Names are compared exactly. Two pipes can't share one, nor can two zones, and in a job file a name can't be blank.
+- A job file is refused if it has an unknown field, a second pipe with no "from", or a window that ends when it starts.

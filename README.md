@@ -1,3 +1,109 @@
 # Sprinkler run sequencer
 
-A library that fits sprinkler runs into an overnight window, within the soak pauses and the flow limit of every pipe.
+A library that fits sprinkler runs into an overnight window, within each zone's soak pauses and the flow limit of every pipe upstream, and a small command that drives it from a file.
+
+## The command
+
+    stet build -o tmp/sprinklers
+    tmp/sprinklers examples/park.json
+
+```
+On     Off    Min  Zone
+23:00  23:10   10  Bowling green
+23:10  23:22   12  Rose beds
+23:10  23:35   25  Pitch
+23:40  23:50   10  Bowling green
+23:50  00:02   12  Rose beds
+23:50  00:15   25  Pitch
+00:20  00:30   10  Bowling green
+
+Every zone is fully watered.
+```
+
+A job file is JSON, like [examples/park.json](examples/park.json). With no file, the command reads standard input.
+
+| Field | What it has |
+|-|-|
+| `window` | `start` and `end`, as HH:MM. It may cross midnight. |
+| `pipes` | Each one's `name`, its flow `limit`, and the pipe that it branches `from`, in any order. The supply is the one pipe with no `from`. |
+| `zones` | Each one's `name`, `pipe` and `flow`, and its `total`, `longest_run` and `soak` in whole minutes. |
+
+Flows are in any one unit, with up to three decimal places. No number may be above a million.
+
+If not everything fits, you still get a safe timetable, and the zones left short are named. With a smaller supply and a shorter night:
+
+    sed 's/100/70/; s/22.5/30/; s/00:45/00:40/' examples/park.json | tmp/sprinklers
+
+```
+On     Off    Min  Zone
+23:00  23:10   10  Bowling green
+23:10  23:35   25  Pitch
+23:35  23:47   12  Rose beds
+23:47  23:57   10  Bowling green
+23:57  00:22   25  Pitch
+00:22  00:34   12  Rose beds
+00:34  00:40    6  Bowling green
+
+Left short:
+  "Bowling green" by 4 min
+
+No timetable can fit everything:
+  Pipe "main" carries at most 70, so these zones run at most 1 at a time and take at least 104 min, but the window is 100 min.
+    "Bowling green": 30 min at 45
+    "Rose beds": 24 min at 30
+    "Pitch": 50 min at 70
+```
+
+| Exit code | Meaning |
+|-|-|
+| 0 | Every zone is fully watered. |
+| 1 | Some zones are short, but a timetable that fits may exist. `--attempts N` tries more than the usual 200. |
+| 2 | The options or the file are wrong. |
+| 3 | The job is impossible, and the reasons are printed. |
+| 4 | The output couldn't be written. |
+
+## The library
+
+Copy the folder sprinklers/ into your project, and add the line `folder sprinklers restricted` to your package.stet. [examples/demo.stet](examples/demo.stet) is a whole program that uses it.
+
+```stet
+import sprinklers { Site, Watering }
+
+fn main() {
+  var site = Site.new("main", limit: 100)
+  site.add_pipe("north", from: "main", limit: 60)
+  site.add_zone("green", "north", Watering { flow: 45, total: 30, longest_run: 10, soak: 30 })
+
+  plan = sprinklers.plan(site, window: 100)  // minutes, up to a day
+  for run in plan.timetable[0] { Console.print("minute {run.start} to {run.end}") }
+  for short in plan.shortfalls { Console.print("{short.zone} is short") }
+}
+```
+
+`plan.verdict` is `complete`, `undecided` or `impossible` with its reasons, and `sprinklers.explain` puts a reason into words. There are four kinds:
+
+- A zone overloads a pipe all by itself.
+- A zone's runs and pauses outlast the window.
+- A pipe can't carry its zones' water in time.
+- So few of a pipe's zones can run at once that their turns take too long.
+
+The last two may be about just the first part of the night, when soak pauses force the zones to start early.
+
+The planner goes through the night a minute at a time, and gives the water to the zones with the least time to spare. If some are left short, it tries again in their favor. A night of 2,000 zones takes well under a second if the first attempt fits, and some seconds if all 200 are needed.
+
+## How sure it is
+
+**Checked on every call,** by checks that are proved right. The planner only proposes, and `plan` would panic rather than return something that fails them.
+- No pipe is overloaded at any instant, no pause is shortened, no run is stretched, no zone is overwatered, and nothing runs outside the window.
+- If the job is called impossible, there's at least one reason, and each reason rules out every timetable in whole minutes.
+
+**Proved:**
+- The zones left short are exactly those that are named, each with its missing minutes. The verdict is `complete` exactly when there are none.
+- A site's pipes form one tree, and each pipe and zone is attached to the pipe that you named.
+
+**Only tested:**
+- That the planner finds a timetable or a reason when there is one. It doesn't always. On 600 tiny sites that were also searched in full, it missed a timetable for 2 and a reason for 11, and said `undecided`. It fits at least 38 of 40 larger nights that were packed tight.
+- That no call panics.
+- Reading the job file, the printed timetable and its clock times, and the wording and figures of an explanation. test/run.py checks the printed timetables of sites with up to 20,000 zones.
+
+[NOTES.md](NOTES.md) has the open questions and the smaller rules.
