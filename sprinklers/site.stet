@@ -46,7 +46,28 @@ pub type Site {
     if pipe.parent is some(parent) { parent < at } else { at == 0 }
   }
   claim every zone in @zones { zone.pipe < @pipes.size }
+  // A name means just one pipe, or just one zone.
+  claim every at, pipe in @pipes {
+    every earlier in 0..at { @pipes[earlier].name != pipe.name }
+  }
+  claim every at, zone in @zones {
+    every earlier in 0..at { @zones[earlier].name != zone.name }
+  }
+  // The indexes have the names in the lists, and no others.
   claim every name, at in @pipe_positions { at < @pipes.size and @pipes[at].name == name }
+  claim every pipe in @pipes { @pipe_positions.has(pipe.name) }
+  claim every name in @zone_names {
+    any zone in @zones { zone.name == name }
+  }
+  claim every zone in @zones { @zone_names.has(zone.name) }
+
+spec fn Site.has_pipe(self, name: Str) -> Bool {
+  any pipe in @pipes { pipe.name == name }
+}
+
+spec fn Site.has_zone(self, name: Str) -> Bool {
+  any zone in @zones { zone.name == name }
+}
 
 pub type SiteError = unknown_pipe(Text) | duplicate_pipe(Text) | duplicate_zone(Text)
 
@@ -76,6 +97,7 @@ pub fn Site.new(supply: Str, limit: Flow) -> Site {
 
 // Adds a pipe that branches from the one named `from`.
 pub fn Site.add_pipe(edit self, name: Str, from: Str, limit: Flow) fails SiteError {
+  claim succeeds == ((old self).has_pipe(from) and not (old self).has_pipe(name))
   claim if fails { identical(self, old self) }
   claim if succeeds {
     @pipes.last() is some(added)
@@ -95,6 +117,7 @@ pub fn Site.add_pipe(edit self, name: Str, from: Str, limit: Flow) fails SiteErr
 
 // Adds a zone at the end of the pipe named `pipe`.
 pub fn Site.add_zone(edit self, name: Str, pipe: Str, needs: Watering) fails SiteError {
+  claim succeeds == ((old self).has_pipe(pipe) and not (old self).has_zone(name))
   claim if fails { identical(self, old self) }
   claim if succeeds {
     @zones.last() is some(added)
