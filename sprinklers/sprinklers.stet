@@ -45,6 +45,7 @@ pub data Shortfall { zone: Text, missing_minutes: Int }
 pub fn plan(site: Site, window: Window, attempts: Attempts = default_attempts) -> Plan {
   claim rules.is_safe(site, window, result.timetable)
   claim lists_shortfalls(site, result.timetable, result.shortfalls)
+  claim adds_up(site, result.timetable, result.shortfalls)
   claim (result.verdict is :complete) == rules.is_complete(site, result.timetable)
   claim if result.verdict is :impossible(found) {
     reasons.is_impossible(site, window)
@@ -93,7 +94,7 @@ pub fn explain(site: Site, window: Window, reason: Reason) -> Explanation {
   wording.explain(site, window, reason)
 }
 
-// Every zone that's short is listed, and no other.
+// Every zone that's short is listed once, and no other. A site's zones all have different names.
 pub spec fn lists_shortfalls(site: Site, timetable: [List<Run>], shortfalls: [Shortfall]) -> Bool {
   timetable.size == site.zones.size
     and (every at, zone in site.zones {
@@ -104,6 +105,9 @@ pub spec fn lists_shortfalls(site: Site, timetable: [List<Run>], shortfalls: [Sh
     and (every shortfall in shortfalls {
       any at, zone in site.zones { describes(shortfall, zone, timetable[at]) }
     })
+    and (every at, shortfall in shortfalls {
+      every earlier in 0..at { shortfalls[earlier].zone != shortfall.zone }
+    })
 }
 
 pub spec fn describes(shortfall: Shortfall, zone: Zone, runs: [Run]) -> Bool {
@@ -112,9 +116,17 @@ pub spec fn describes(shortfall: Shortfall, zone: Zone, runs: [Run]) -> Bool {
     and shortfall.missing_minutes == zone.needs.total - rules.watered(runs)
 }
 
+// Each minute that was asked for is either watered or reported as missing, and only once.
+pub spec fn adds_up(site: Site, timetable: [List<Run>], shortfalls: [Shortfall]) -> Bool {
+  timetable.sum(runs => rules.watered(runs)) + shortfalls.sum(short => short.missing_minutes)
+    == site.zones.sum(zone => zone.needs.total)
+}
+
 fn find_shortfalls(site: Site, timetable: [List<Run>]) -> List<Shortfall> {
   require timetable.size == site.zones.size
+  proved require every at, zone in site.zones { rules.watered(timetable[at]) <= zone.needs.total }
   claim lists_shortfalls(site, timetable, result)
+  claim adds_up(site, timetable, result)
 
   var shortfalls = List<Shortfall>()
   for at, zone in site.zones {
