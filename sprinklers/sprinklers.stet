@@ -22,6 +22,7 @@ pub type Window = rules.Window
 pub type Reason = reasons.Reason
 pub type Crowd = reasons.Crowd
 pub type Explanation = wording.Explanation
+pub type FalseReason = wording.FalseReason
 pub type Attempts = search.Attempts
 
 pub const default_attempts = 200
@@ -89,8 +90,12 @@ fn confirmed_reasons(site: Site, window: Window) -> List<Reason> {
   found
 }
 
-// Puts a reason into words. Pass the site and the window that were planned.
-pub fn explain(site: Site, window: Window, reason: Reason) -> Explanation {
+// Puts a reason into words. It fails if the reason doesn't hold for this site and window, as may
+// happen if either has changed since they were planned.
+pub fn explain(site: Site, window: Window, reason: Reason) -> Explanation fails FalseReason {
+  claim succeeds == reasons.holds(site, window, reason)
+  claim if succeeds { reasons.is_impossible(site, window) }
+
   wording.explain(site, window, reason)
 }
 

@@ -7,8 +7,17 @@ import ./site { Flow, Site, Zone }
 // `details` has a line for each of the zones that crowd a pipe.
 pub data Explanation { summary: Text, details: List<Text> = [] }
 
-// The site and the window have to be those that the reason was found for.
-pub fn explain(site: Site, window: Window, reason: Reason) -> Explanation {
+pub data FalseReason {}
+
+pub FalseReason is Shown {
+  fn text(self) -> Text { "the reason doesn't hold for this site and window" }
+}
+
+pub fn explain(site: Site, window: Window, reason: Reason) -> Explanation fails FalseReason {
+  claim succeeds == reasons.holds(site, window, reason)
+  claim if succeeds { reasons.is_impossible(site, window) }
+
+  if not reasons.holds(site, window, reason) { fail FalseReason {} }
   match reason {
     :pipe_too_small(at, pipe) => {
       zone = site.zones[at]
@@ -19,13 +28,10 @@ pub fn explain(site: Site, window: Window, reason: Reason) -> Explanation {
     }
     :night_too_short(at) => Explanation { summary: span_text(site.zones[at], window) }
     :too_much_water(crowd) => {
-      minutes = crowd.water_due(site, window).ceil_div(site.pipes[crowd.pipe].limit.units)
-      explain_crowd(site, window, crowd, "this much water takes at least {minutes} min")
+      explain_crowd(site, window, crowd, water_text(site, window, crowd))
     }
     :too_many_turns(crowd, at_once) => {
-      minutes = crowd.time_due(site, window).ceil_div(at_once)
-      turns = "these zones run at most {at_once} at a time and take at least {minutes} min"
-      explain_crowd(site, window, crowd, turns)
+      explain_crowd(site, window, crowd, turns_text(site, window, crowd, at_once))
     }
   }
 }
@@ -42,21 +48,36 @@ fn span_text(zone: Zone, window: Window) -> Text {
   "{text}, but the window is {window} min."
 }
 
-fn explain_crowd(site: Site, window: Window, crowd: Crowd, consequence: Str) -> Explanation {
-  time_allowed = if crowd.deadline == window {
-    "the window is {window} min"
-  } else {
-    "only the first {crowd.deadline} min will do, to leave time for later runs and pauses"
-  }
+fn water_text(site: Site, window: Window, crowd: Crowd) -> Text {
+  limit = site.pipes[crowd.pipe].limit.units
+  if limit == 0 { return none_can_run }
+  minutes = crowd.water_due(site, window).ceil_div(limit)
+  "this much water takes at least {minutes} min, but {deadline_text(window, crowd.deadline)}"
+}
 
+fn turns_text(site: Site, window: Window, crowd: Crowd, at_once: Size) -> Text {
+  if at_once == 0 { return none_can_run }
+  minutes = crowd.time_due(site, window).ceil_div(at_once)
+  "these zones run at most {at_once} at a time and take at least {minutes} min, "
+    + "but {deadline_text(window, crowd.deadline)}"
+}
+
+// `plan` blames such zones one by one, but a caller's own reason may put them in a crowd.
+const none_can_run = "none of these zones can run"
+
+fn deadline_text(window: Window, deadline: Window) -> Text {
+  if deadline == window { return "the window is {window} min" }
+  "only the first {deadline} min will do, to leave time for later runs and pauses"
+}
+
+fn explain_crowd(site: Site, window: Window, crowd: Crowd, consequence: Str) -> Explanation {
   details = crowd.zones.map(at => {
     zone = site.zones[at]
     minutes = reasons.minutes_due(zone.needs, window, crowd.deadline)
     "\"{zone.name}\": {minutes} min at {flow_text(zone.needs.flow)}"
   })
 
-  summary = "Pipe {pipe_text(site, crowd.pipe)}, so {consequence}, but {time_allowed}."
-  Explanation { summary, details }
+  Explanation { summary: "Pipe {pipe_text(site, crowd.pipe)}, so {consequence}.", details }
 }
 
 fn pipe_text(site: Site, pipe: Size) -> Text {

@@ -17,7 +17,10 @@ pub fn report(job: Job, plan: Plan) -> Text {
       lines.extend(shortfall_lines(plan))
       lines.push("No timetable can fit everything:")
       for reason in reasons {
-        explanation = sprinklers.explain(job.site, job.window, reason)
+        explanation = sprinklers.explain(job.site, job.window, reason) catch _ {
+          panic("a plan's reasons hold for the job that was planned")
+        }
+
         lines.push("  {explanation.summary}")
         for detail in explanation.details { lines.push("    {detail}") }
       }
