@@ -17,6 +17,10 @@ pub type Reason =
 // the end of the window, or earlier if their soak pauses force them all to start early.
 pub data Crowd { pipe: Size, zones: List<Size>, deadline: Window }
 
+pub spec fn Crowd.is_within(self, site: Site, window: Int) -> Bool {
+  @pipe < site.pipes.size and @deadline <= window and every at in @zones { at < site.zones.size }
+}
+
 // No safe timetable gives every zone its total.
 pub spec fn is_impossible(site: Site, window: Int) -> Bool {
   every timetable: List<List<Run>> {
@@ -24,7 +28,25 @@ pub spec fn is_impossible(site: Site, window: Int) -> Bool {
   }
 }
 
+// The reason is about this site, and its figures show that more is needed than there is.
+pub spec fn shows_excess(site: Site, window: Window, reason: Reason) -> Bool {
+  match reason {
+    :pipe_too_small(zone, pipe) => zone < site.zones.size
+      and pipe < site.pipes.size
+      and site.zones[zone].needs.flow > site.pipes[pipe].limit
+    :night_too_short(at) =>
+      site.zones.get(at) is some(zone) and zone.needs.span_of(zone.needs.total) > window
+    :too_much_water(crowd) => crowd.is_within(site, window)
+      and crowd.water_due(site, window) > site.pipes[crowd.pipe].limit.units * crowd.deadline
+    :too_many_turns(crowd, at_once) =>
+      crowd.is_within(site, window) and crowd.time_due(site, window) > at_once * crowd.deadline
+  }
+}
+
 pub fn holds(site: Site, window: Window, reason: Reason) -> Bool {
+  claim never panics
+  claim terminates
+  claim if result { shows_excess(site, window, reason) }
   claim if result { is_impossible(site, window) }
 
   match reason {
@@ -43,16 +65,22 @@ pub fn minutes_due(needs: Watering, window: Window, deadline: Window) -> Int {
 }
 
 // Returns the water that the zones have to get by the deadline, in thousandths of a flow times
-// minutes.
-pub fn Crowd.water_due(self, site: Site, window: Window) -> Int {
+// minutes. Ten thousand of the largest zones would overflow an Int.
+pub fn Crowd.water_due(self, site: Site, window: Window) -> i128 {
+  proved require @is_within(site, window)
+  claim never panics
+
   @zones.sum(at => {
-    site.zones[at].needs.flow.units * minutes_due(site.zones[at].needs, window, @deadline)
+    i128(site.zones[at].needs.flow.units) * minutes_due(site.zones[at].needs, window, @deadline)
   })
 }
 
 // Returns the minutes that the zones have to get by the deadline, added together.
-pub fn Crowd.time_due(self, site: Site, window: Window) -> Int {
-  @zones.sum(at => minutes_due(site.zones[at].needs, window, @deadline))
+pub fn Crowd.time_due(self, site: Site, window: Window) -> i128 {
+  proved require @is_within(site, window)
+  claim never panics
+
+  @zones.sum(at => i128(minutes_due(site.zones[at].needs, window, @deadline)))
 }
 
 fn is_pipe_too_small(site: Site, window: Window, zone: Size, pipe: Size) -> Bool {
@@ -111,8 +139,8 @@ fn is_too_many_turns(site: Site, window: Window, crowd: Crowd, at_once: Size) ->
   // less what the smaller flows lack, which is a lower bound for any pivot. So the sort needs no
   // proof.
   pivot = crowd.zones.map(at => site.zones[at].needs.flow.units).sorted()[at_once]
-  lack = crowd.zones.sum(at => max(pivot - site.zones[at].needs.flow.units, 0))
-  if (at_once + 1) * pivot - lack <= site.pipes[crowd.pipe].limit.units { return false }
+  lack = crowd.zones.sum(at => i128(max(pivot - site.zones[at].needs.flow.units, 0)))
+  if i128(at_once + 1) * pivot - lack <= site.pipes[crowd.pipe].limit.units { return false }
 
   if crowd.time_due(site, window) <= at_once * crowd.deadline { return false }
   prove every timetable: List<List<Run>> {

@@ -93,6 +93,7 @@ fn confirmed_reasons(site: Site, window: Window) -> List<Reason> {
 // Puts a reason into words. It fails if the reason doesn't hold for this site and window, as may
 // happen if either has changed since they were planned.
 pub fn explain(site: Site, window: Window, reason: Reason) -> Explanation fails FalseReason {
+  claim never panics
   claim succeeds == reasons.holds(site, window, reason)
   claim if succeeds { reasons.is_impossible(site, window) }
 

@@ -49,17 +49,29 @@ fn span_text(zone: Zone, window: Window) -> Text {
 }
 
 fn water_text(site: Site, window: Window, crowd: Crowd) -> Text {
+  proved require crowd.is_within(site, window)
+
   limit = site.pipes[crowd.pipe].limit.units
   if limit == 0 { return none_can_run }
-  minutes = crowd.water_due(site, window).ceil_div(limit)
+  minutes = minutes_needed(crowd.water_due(site, window), limit)
   "this much water takes at least {minutes} min, but {deadline_text(window, crowd.deadline)}"
 }
 
 fn turns_text(site: Site, window: Window, crowd: Crowd, at_once: Size) -> Text {
+  proved require crowd.is_within(site, window)
+
   if at_once == 0 { return none_can_run }
-  minutes = crowd.time_due(site, window).ceil_div(at_once)
+  minutes = minutes_needed(crowd.time_due(site, window), at_once)
   "these zones run at most {at_once} at a time and take at least {minutes} min, "
     + "but {deadline_text(window, crowd.deadline)}"
+}
+
+// Returns the fewest whole minutes that are enough for the amount.
+fn minutes_needed(amount: i128, per_minute: Int) -> i128 {
+  require amount > 0, per_minute > 0
+  claim (result - 1) * per_minute < amount <= result * per_minute
+
+  (amount - 1) / per_minute + 1
 }
 
 // `plan` blames such zones one by one, but a caller's own reason may put them in a crowd.

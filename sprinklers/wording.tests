@@ -37,3 +37,11 @@ test "zones on a closed pipe can't run, however long the night" {
   expect explain(site, 60, :too_many_turns(crowd, 0)) == expected
   expect explain(site, 60, :too_much_water(Crowd { ..crowd, zones: [1] })) fails FalseReason {}
 }
+
+test "the water of a great many of the largest zones doesn't overflow" {
+  site = on_one_pipe(0.001, List.filled(10_000, needs(1_000_000, 1_000_000, 1, 0)))
+  crowd = Crowd { pipe: 0, zones: List.filled_by(10_000, at => at), deadline: 60 }
+  expect explain(site, 60, :too_much_water(crowd)).summary
+    == `Pipe "main" carries at most 0.001, so this much water takes at least `
+      + "10000000000000000000 min, but the window is 60 min."
+}
