@@ -1,6 +1,7 @@
 // Sites for the tests to share.
 
 import random
+import ./rules { Window }
 import ./site { Flow, Minutes, Site, Watering }
 
 pub fn needs(flow: Flow, total: Minutes, longest_run: Minutes, soak: Minutes) -> Watering {
@@ -34,6 +35,46 @@ pub fn Sketch.site(self) -> Site {
   }
 
   site
+}
+
+// A generated site with any numbers that a caller could give.
+pub data FreeSketch { supply: Flow, pipes: List<(u8, Flow)>, zones: List<(u8, Watering)> }
+
+pub fn FreeSketch.site(self) -> Site {
+  var site = Site.new("pipe 0", @supply)
+  for at, (parent, limit) in @pipes {
+    site.add_pipe("pipe {at + 1}", "pipe {Int(parent) % (at + 1)}", limit)
+  }
+
+  for at, (pipe, watering) in @zones {
+    site.add_zone("zone {at}", "pipe {Int(pipe) % site.pipes.size}", watering)
+  }
+
+  site
+}
+
+// Returns a night of any length, with flows of any size and a few closed pipes. Unlike those of a
+// FreeSketch, its numbers are in proportion to each other, so its zones compete for the pipes.
+pub fn contested_night(seed: Int) -> (Site, Window) {
+  var rng = random.new(seed)
+  window = [rng.between(1, 30), rng.between(1, 1440), 1440][rng.below(3)]
+  supply = rng.between(3, 10.pow(rng.between(1, 9)))
+  var site = Site.new("pipe 0", Flow.units(supply))
+  for at in 0..rng.below(7) {
+    limit = if rng.below(10) == 0 { 0 } else { rng.between(supply / 3, supply) }
+    site.add_pipe("pipe {at + 1}", "pipe {rng.between(at / 2, at)}", Flow.units(limit))
+  }
+
+  largest_flow = max(supply / rng.between(1, 4), 1)
+  for at in 0..rng.between(2, 14) {
+    flow = Flow.units(rng.between(largest_flow * 2 / 3 + 1, largest_flow))
+    total = rng.between(0, window * 2 / 3 + 1)
+    run = rng.between(1, total / rng.between(1, 8) + 1)
+    soak = rng.between(0, if rng.below(4) == 0 { 1 } else { run * 2 })
+    site.add_zone("zone {at}", "pipe {rng.below(site.pipes.size)}", needs(flow, total, run, soak))
+  }
+
+  (site, window)
 }
 
 // Returns a site that's known to fit the window, with little to spare. It packs runs into the night

@@ -1,4 +1,4 @@
-import ./samples { Sketch, needs, on_one_pipe }
+import ./samples { FreeSketch, Sketch, contested_night, needs, on_one_pipe }
 
 fn times(night: Plan) -> List<Text> {
   night.timetable.map(runs => runs.map(run => "{run.start}-{run.end}").join(" "))
@@ -52,17 +52,34 @@ test "the largest numbers don't overflow" {
 
 type ShortWindow = Int where 1 <= it <= 90
 
-// `plan` panics if its timetable or a reason fails its check.
 test "every site gets a safe timetable, and reasons that can be put into words" (
   sketch: Sketch,
   window: ShortWindow,
 ) {
-  expect plan(sketch.site(), window).timetable.size == sketch.zones.size
-  expect why_impossible(sketch.site(), window).all(line => not line.is_empty())
+  expect_sound_plan(sketch.site(), window, default_attempts)
+}
+
+test "a site may have any numbers at all" (sketch: FreeSketch, window: Window) {
+  expect_sound_plan(sketch.site(), window, attempts: 3)
+}
+
+test "zones may compete at any scale, for up to a whole day" (seed: Int) {
+  (site, window) = contested_night(seed)
+  expect_sound_plan(site, window, attempts: 3)
+}
+
+fn expect_sound_plan(site: Site, window: Window, attempts: Attempts) {
+  night = plan(site, window, attempts)
+  expect rules.check(site, window, night.timetable)
+  expect verdict_lines(site, window, night.verdict).all(line => not line.is_empty())
 }
 
 fn why_impossible(site: Site, window: Window) -> List<Text> {
-  :impossible(found) = plan(site, window).verdict else return []
+  verdict_lines(site, window, plan(site, window).verdict)
+}
+
+fn verdict_lines(site: Site, window: Window, verdict: Verdict) -> List<Text> {
+  :impossible(found) = verdict else return []
   var lines = List<Text>()
   for reason in found {
     explanation = explain(site, window, reason)
@@ -81,6 +98,17 @@ test "a zone that overloads a pipe by itself is impossible, and the others are s
   site.add_zone("resting", pipe: "north", needs: needs(20, 0, 5, 0))
   expect times(plan(site, 60)) == ["", "0-5", ""]
   expect why_impossible(site, 60) == [`Zone "lawn" draws 20, but pipe "main" carries at most 12.5.`]
+}
+
+test "a closed pipe cuts off the zones below it, and no others" {
+  var site = Site.new("main", 10)
+  site.add_pipe("north", from: "main", limit: 0)
+  site.add_pipe("beds", from: "north", limit: 10)
+  site.add_zone("pots", pipe: "beds", needs: needs(0.001, 5, 5, 0))
+  site.add_zone("verge", pipe: "main", needs: needs(10, 1440, 1440, 0))
+  expect times(plan(site, 1440)) == ["", "0-1440"]
+  expect why_impossible(site, 1440)
+    == [`Zone "pots" draws 0.001, but pipe "north" carries at most 0.`]
 }
 
 test "a zone whose runs and pauses outlast the window is impossible" {
