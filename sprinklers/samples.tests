@@ -65,16 +65,33 @@ pub fn contested_night(seed: Int) -> (Site, Window) {
     site.add_pipe("pipe {at + 1}", "pipe {rng.between(at / 2, at)}", Flow.units(limit))
   }
 
+  has_long_soaks = rng.below(4) == 0
   largest_flow = max(supply / rng.between(1, 4), 1)
   for at in 0..rng.between(2, 14) {
     flow = Flow.units(rng.between(largest_flow * 2 / 3 + 1, largest_flow))
-    total = rng.between(0, window * 2 / 3 + 1)
-    run = rng.between(1, total / rng.between(1, 8) + 1)
-    soak = rng.between(0, if rng.below(4) == 0 { 1 } else { run * 2 })
-    site.add_zone("zone {at}", "pipe {rng.below(site.pipes.size)}", needs(flow, total, run, soak))
+    watering = if has_long_soaks {
+      long_soaks(edit rng, flow, window)
+    } else {
+      heavy_watering(edit rng, flow, window)
+    }
+
+    site.add_zone("zone {at}", "pipe {rng.below(site.pipes.size)}", watering)
   }
 
   (site, window)
+}
+
+fn heavy_watering(edit rng: random.Rng, flow: Flow, window: Window) -> Watering {
+  total = rng.between(0, window * 2 / 3 + 1)
+  run = rng.between(1, total / rng.between(1, 8) + 1)
+  needs(flow, total, run, rng.between(0, if rng.below(4) == 0 { 1 } else { run * 2 }))
+}
+
+// The pauses fill the night, so the first run has to come near its start.
+fn long_soaks(edit rng: random.Rng, flow: Flow, window: Window) -> Watering {
+  (run, pauses) = (rng.between(1, window / 20 + 1), rng.between(1, 3))
+  total = run * (pauses + 1)
+  needs(flow, total, run, max(window - total - rng.below(run), 0) / pauses)
 }
 
 // Returns a site that's known to fit the window, with little to spare. It packs runs into the night
