@@ -1,8 +1,11 @@
 // Goes through the night a minute at a time, and gives the water to the zones that can least afford
-// to wait. Nothing here is trusted: `plan` checks the timetable before it returns it.
+// to wait. The proofs don't depend on the order in which zones are offered water, so that's free to
+// tune.
 
-import ./rules { Run, Window }
+import ./rules { Run, Window, feeds, is_running, is_safe, respects_zone, watered }
 import ./site { Site, Watering, Zone }
+
+part proofs/dispatch
 
 type Progress { left: Int, runs: List<Run> = [] }
 
@@ -14,39 +17,103 @@ type Request { zone: Size, urgency: Urgency, slack: Int }
 
 // Returns the minutes that each zone could get if it had the site to itself, up to its total.
 pub fn goals(site: Site, window: Window) -> List<Int> {
+  claim are_goals(site, window, result)
+
   spare = empty_pipes(site)
   site.zones.map(zone => {
     if has_room(site, zone, spare) { min(zone.needs.total, zone.needs.most_in(window)) } else { 0 }
   })
 }
 
+pub spec fn are_goals(site: Site, window: Window, goals: [Int]) -> Bool {
+  goals.size == site.zones.size
+    and every at, zone in site.zones { 0 <= goals[at] <= min(zone.needs.total, window) }
+}
+
 // A zone with a boost is treated as if it had that many fewer minutes to spare.
 pub fn dispatch(site: Site, window: Window, goals: [Int], boosts: [Int]) -> List<List<Run>> {
+  proved require are_goals(site, window, goals)
+  claim is_safe(site, window, result)
+
   var progress = goals.map(left => Progress { left })
   for minute in 0..window {
-    var requests = List<Request>()
-    for at, zone in site.zones {
-      urgency = progress[at].urgency(zone.needs, minute, window) else continue
-      slack = window - minute - zone.needs.span_of(progress[at].left)
-      requests.push(Request { zone: at, urgency, slack: slack - boosts[at] })
-    }
+    invariant is_on_course(site, minute, goals, progress)
 
-    requests.sort_by(request => (Int(request.urgency), request.slack))
-    var spare = empty_pipes(site)
-    for request in requests {
-      zone = site.zones[request.zone]
-      if has_room(site, zone, spare) {
-        take_flow(site, zone, edit spare)
-        progress[request.zone].water(minute)
-      }
-    }
+    spec before = progress
+    is_on = grant(site, requests_at(site, window, minute, progress, boosts))
+    water_zones(edit progress, is_on, minute)
+    proof stays_on_course(site, minute, goals, before, progress, is_on)
   }
 
   progress.map(zone => zone.runs)
 }
 
+// Returns a request from each zone that may run in this minute, with the most urgent first.
+fn requests_at(
+  site: Site,
+  window: Window,
+  minute: Int,
+  progress: [Progress],
+  boosts: [Int],
+) -> List<Request> {
+  proved require progress.size == site.zones.size
+  claim are_distinct(site, result)
+  claim every request in result {
+    progress[request.zone].may_run(site.zones[request.zone].needs, minute)
+  }
+
+  var requests = List<Request>()
+  for at, zone in site.zones {
+    invariant every request in requests { request.zone < at }
+
+    urgency = progress[at].urgency(zone.needs, minute, window) else continue
+    slack = window - minute - zone.needs.span_of(progress[at].left)
+    requests.push(Request { zone: at, urgency, slack: slack - boosts[at] })
+  }
+
+  requests.sort_by(request => (Int(request.urgency), request.slack))
+  requests
+}
+
+// Grants each request in turn if its pipes still have room, and returns which zones are on.
+fn grant(site: Site, requests: [Request]) -> List<Bool> {
+  proved require are_distinct(site, requests)
+  claim result.size == site.zones.size
+  claim every at, pipe in site.pipes { flow_through(site, result, at) <= pipe.limit.units }
+  claim every at, is_on in result {
+    if is_on {
+      any request in requests { request.zone == at }
+    }
+  }
+
+  var is_on = List.filled(site.zones.size, false), spare = empty_pipes(site)
+  for request in requests {
+    invariant is_on.size == site.zones.size and is_spare(site, is_on, spare)
+
+    zone = site.zones[request.zone]
+    if has_room(site, zone, spare) {
+      proof turning_on_adds_flow(site, is_on, request.zone)
+      take_flow(site, zone, edit spare)
+      is_on[request.zone] = true
+    }
+  }
+
+  is_on
+}
+
+fn water_zones(edit progress: List<Progress>, is_on: [Bool], minute: Int) {
+  proved require is_on.size == progress.size
+  claim all_follow(old progress, progress, is_on, minute)
+
+  for at in 0..progress.size {
+    if is_on[at] { progress[at].water(minute) }
+  }
+}
+
 // Returns none if the zone is finished, is soaking, or has reached the end of its longest run.
 fn Progress.urgency(self, needs: Watering, minute: Int, window: Window) -> Urgency? {
+  claim (result is not none) == @may_run(needs, minute)
+
   if @left == 0 { return none }
   slack = window - minute - needs.span_of(@left)
   if @runs.last() is some(run) {
@@ -61,6 +128,8 @@ fn Progress.urgency(self, needs: Watering, minute: Int, window: Window) -> Urgen
 }
 
 fn Progress.water(edit self, minute: Int) {
+  claim @follows(old self, minute)
+
   @left -= 1
   if edit @runs.last() is some(run) and run.end == minute {
     run.end += 1
@@ -73,8 +142,18 @@ fn Progress.water(edit self, minute: Int) {
 fn empty_pipes(site: Site) -> List<Int> { site.pipes.map(pipe => pipe.limit.units) }
 
 fn has_room(site: Site, zone: Zone, spare: [Int]) -> Bool {
+  proved require zone.pipe < site.pipes.size and spare.size == site.pipes.size
+  claim result == every at, room in spare {
+    if feeds(site.pipes, at, zone.pipe) { room >= zone.needs.flow.units }
+  }
+
   var next: Size? = zone.pipe
   while next is some(pipe) {
+    invariant is_on_route(site, zone, next)
+    invariant every at, room in spare {
+      if is_passed(site, zone, next, at) { room >= zone.needs.flow.units }
+    }
+
     if spare[pipe] < zone.needs.flow.units { return false }
     next = site.pipes[pipe].parent
   }
@@ -83,8 +162,21 @@ fn has_room(site: Site, zone: Zone, spare: [Int]) -> Bool {
 }
 
 fn take_flow(site: Site, zone: Zone, edit spare: List<Int>) {
+  proved require zone.pipe < site.pipes.size and spare.size == site.pipes.size
+  claim spare.size == site.pipes.size
+  claim every at, room in spare {
+    room
+      == (old spare)[at] - if feeds(site.pipes, at, zone.pipe) { zone.needs.flow.units } else { 0 }
+  }
+
   var next: Size? = zone.pipe
   while next is some(pipe) {
+    invariant is_on_route(site, zone, next) and spare.size == site.pipes.size
+    invariant every at, room in spare {
+      room
+        == (old spare)[at] - if is_passed(site, zone, next, at) { zone.needs.flow.units } else { 0 }
+    }
+
     spare[pipe] -= zone.needs.flow.units
     next = site.pipes[pipe].parent
   }

@@ -73,7 +73,7 @@ pub spec fn feeds(pipes: [Pipe], upstream: Int, pipe: Int) -> Bool {
     and feeds(pipes, upstream, parent)
 }
 
-// Checks any timetable against all the rules. It shares no code with the planner.
+// Checks any timetable against all the rules, so that tests can try the rules themselves.
 pub fn check(site: Site, window: Window, timetable: [List<Run>]) -> Bool {
   claim result == is_safe(site, window, timetable)
 

@@ -13,10 +13,18 @@ const jitter = 20
 
 // Returns the timetable that misses the fewest minutes.
 pub fn best_timetable(site: Site, window: Window, attempts: Attempts) -> List<List<Run>> {
+  claim rules.is_safe(site, window, result)
+
   goals = dispatch.goals(site, window)
   var boosts = List.filled(site.zones.size, 0), rng = random.new(1)
   var best = List<List<Run>>(), fewest_missing = Int.max_value()
-  for _ in 0..attempts {
+  for attempt in 0..attempts {
+    invariant if attempt == 0 {
+      fewest_missing == Int.max_value()
+    } else {
+      rules.is_safe(site, window, best)
+    }
+
     timetable = dispatch.dispatch(site, window, goals, boosts)
     missing = List.filled_by(goals.size, at => goals[at] - rules.minutes_watered(timetable[at]))
     if missing.sum() < fewest_missing { (best, fewest_missing) = (timetable, missing.sum()) }

@@ -41,8 +41,8 @@ pub data Shortfall { zone: Text, missing_minutes: Int }
 // Plans a night that lasts `window` minutes. It tries up to `attempts` timetables, and stops at the
 // first that fits. The same arguments always give the same plan.
 //
-// The timetable and the reasons are checked before they're returned. A failed check would be a bug
-// in the planner, and is a panic.
+// The reasons are checked before they're returned. A failed check would be a bug in the planner,
+// and is a panic.
 pub fn plan(site: Site, window: Window, attempts: Attempts = default_attempts) -> Plan {
   claim rules.is_safe(site, window, result.timetable)
   claim lists_shortfalls(site, result.timetable, result.shortfalls)
@@ -56,7 +56,6 @@ pub fn plan(site: Site, window: Window, attempts: Attempts = default_attempts) -
 
   found = confirmed_reasons(site, window)
   timetable = search.best_timetable(site, window, useful_attempts(attempts, found))
-  if not rules.check(site, window, timetable) { panic("the planner made an unsafe timetable") }
   shortfalls = find_shortfalls(site, timetable)
   verdict: Verdict = if shortfalls.is_empty() {
     :complete

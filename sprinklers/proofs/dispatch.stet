@@ -1,0 +1,165 @@
+// Why each minute that the planner adds keeps the timetable safe.
+part of dispatch
+
+spec fn timetable_of(progress: [Progress]) -> [List<Run>] { progress.map(zone => zone.runs) }
+
+// The timetable so far would be safe if the night ended at this minute.
+spec fn is_on_course(site: Site, minute: Int, goals: [Int], progress: [Progress]) -> Bool {
+  progress.size == goals.size
+    and is_safe(site, minute, timetable_of(progress))
+    and every at, zone in progress {
+      zone.left >= 0 and zone.left + watered(zone.runs) == goals[at]
+    }
+}
+
+spec fn Progress.may_run(self, needs: Watering, minute: Int) -> Bool {
+  @left != 0
+    and if @runs.last() is some(run) {
+      (run.end == minute and run.end - run.start < needs.longest_run)
+        or minute - run.end >= needs.pause()
+    }
+}
+
+// This is `before` with one more minute of water, which lengthens its last run or starts another.
+spec fn Progress.follows(self, before: Progress, minute: Int) -> Bool {
+  last = @runs.last() else return false
+  earlier = @runs[..@runs.size - 1]
+  @left == before.left - 1
+    and last.end == minute + 1
+    and if before.runs.last() is some(run) and run.end == minute {
+      last.start == run.start and earlier == before.runs[..before.runs.size - 1]
+    } else {
+      last.start == minute and earlier == before.runs
+    }
+}
+
+spec fn all_follow(before: [Progress], after: [Progress], is_on: [Bool], minute: Int) -> Bool {
+  before.size == after.size and is_on.size == after.size and every at, zone in after {
+    if is_on[at] { zone.follows(before[at], minute) } else { zone == before[at] }
+  }
+}
+
+// Each request is from a different zone of the site.
+spec fn are_distinct(site: Site, requests: [Request]) -> Bool {
+  (every request in requests { request.zone < site.zones.size }) and every at, request in requests {
+    every earlier in 0..at { requests[earlier].zone != request.zone }
+  }
+}
+
+// A walk from a zone to the supply visits `next` next, or is over if that's none.
+spec fn is_on_route(site: Site, zone: Zone, next: Size?) -> Bool {
+  pipe = next else return true
+  pipe < site.pipes.size and every at in 0..=pipe {
+    feeds(site.pipes, at, zone.pipe) == feeds(site.pipes, at, pipe)
+  }
+}
+
+// That walk has already been through the pipe.
+spec fn is_passed(site: Site, zone: Zone, next: Size?, pipe: Int) -> Bool {
+  feeds(site.pipes, pipe, zone.pipe) and if next is some(at) { pipe > at }
+}
+
+// `rules.load` and `rules.draw`, for a minute that isn't in the timetable yet.
+spec fn flow_through(site: Site, is_on: [Bool], pipe: Int) -> Int {
+  range_list(0, site.zones.size).sum(zone => flow_to(site, is_on, pipe, zone))
+}
+
+spec fn flow_to(site: Site, is_on: [Bool], pipe: Int, zone: Int) -> Int {
+  if not (0 <= zone < site.zones.size and zone < is_on.size) { return 0 }
+  if is_on[zone] and feeds(site.pipes, pipe, site.zones[zone].pipe) {
+    site.zones[zone].needs.flow.units
+  } else {
+    0
+  }
+}
+
+spec fn is_spare(site: Site, is_on: [Bool], spare: [Int]) -> Bool {
+  spare.size == site.pipes.size and every at, room in spare {
+    room >= 0 and room == site.pipes[at].limit.units - flow_through(site, is_on, at)
+  }
+}
+
+proof fn turning_on_adds_flow(site: Site, is_on: [Bool], zone: Int) {
+  require is_on.size == site.zones.size, 0 <= zone < is_on.size, not is_on[zone]
+
+  spec after = is_on.with_item_at(zone, true)
+  claim every pipe in 0..site.pipes.size {
+    flow_through(site, after, pipe)
+      == flow_through(site, is_on, pipe) + flow_to(site, after, pipe, zone)
+  }
+}
+
+proof fn watering_respects_zone(needs: Watering, minute: Int, before: Progress, after: Progress) {
+  require respects_zone(needs, minute, before.runs), watered(before.runs) < needs.total
+  require before.may_run(needs, minute), after.follows(before, minute)
+  claim watered(after.runs) == watered(before.runs) + 1
+  claim respects_zone(needs, minute + 1, after.runs)
+  claim is_running(after.runs, minute)
+  claim every earlier in 0..minute {
+    is_running(after.runs, earlier) == is_running(before.runs, earlier)
+  }
+}
+
+// `after` runs the zones that are on in this minute, and has the same past as `before`.
+spec fn adds_minute(before: [List<Run>], after: [List<Run>], is_on: [Bool], minute: Int) -> Bool {
+  before.size == after.size and is_on.size == after.size and every at, runs in after {
+    is_running(runs, minute) == is_on[at] and every earlier in 0..minute {
+      is_running(runs, earlier) == is_running(before[at], earlier)
+    }
+  }
+}
+
+proof fn loads_after_minute(
+  site: Site,
+  minute: Int,
+  before: [List<Run>],
+  after: [List<Run>],
+  is_on: [Bool],
+) {
+  require adds_minute(before, after, is_on, minute)
+  claim every pipe in 0..site.pipes.size {
+    rules.load(site, after, pipe, minute) == flow_through(site, is_on, pipe)
+  }
+
+  claim every earlier in 0..minute {
+    every pipe in 0..site.pipes.size {
+      rules.load(site, after, pipe, earlier) == rules.load(site, before, pipe, earlier)
+    }
+  }
+}
+
+proof fn stays_on_course(
+  site: Site,
+  minute: Int,
+  goals: [Int],
+  before: [Progress],
+  after: [Progress],
+  is_on: [Bool],
+) {
+  require minute >= 0,
+    is_on_course(site, minute, goals, before),
+    all_follow(before, after, is_on, minute)
+  require every at, zone in site.zones {
+    goals[at] <= zone.needs.total and if is_on[at] { before[at].may_run(zone.needs, minute) }
+  }
+
+  require every at, pipe in site.pipes { flow_through(site, is_on, at) <= pipe.limit.units }
+  claim is_on_course(site, minute + 1, goals, after)
+
+  prove every at, zone in after {
+    respects_zone(site.zones[at].needs, minute + 1, zone.runs)
+      and zone.left >= 0
+      and zone.left + watered(zone.runs) == goals[at]
+      and is_running(zone.runs, minute) == is_on[at]
+      and every earlier in 0..minute {
+        is_running(zone.runs, earlier) == is_running(before[at].runs, earlier)
+      }
+  } by {
+    prove respects_zone(site.zones[at].needs, minute, timetable_of(before)[at])
+    if is_on[at] {
+      watering_respects_zone(site.zones[at].needs, minute, before[at], zone)
+    }
+  }
+
+  loads_after_minute(site, minute, timetable_of(before), timetable_of(after), is_on)
+}
