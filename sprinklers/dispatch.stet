@@ -2,7 +2,10 @@
 // to wait. The proofs don't depend on the order in which zones are offered water, so that's free to
 // tune.
 
-import ./rules { Run, Window, feeds, is_running, is_safe, respects_zone, watered }
+import ./reasons
+import ./rules {
+  Run, Window, feeds, is_running, is_safe, respects_zone, watered, withholds_nothing,
+}
 import ./site { Site, Watering, Zone }
 
 part proofs/dispatch
@@ -27,22 +30,37 @@ pub fn goals(site: Site, window: Window) -> List<Int> {
 
 pub spec fn are_goals(site: Site, window: Window, goals: [Int]) -> Bool {
   goals.size == site.zones.size
-    and every at, zone in site.zones { 0 <= goals[at] <= min(zone.needs.total, window) }
+    and every at, zone in site.zones { goals[at] == goal_of(site, window, zone) }
+}
+
+pub spec fn goal_of(site: Site, window: Window, zone: Zone) -> Int {
+  claim 0 <= result <= min(zone.needs.total, window)
+
+  if is_too_large(site, zone) { 0 } else { min(zone.needs.total, zone.needs.most_in(window)) }
+}
+
+pub spec fn is_too_large(site: Site, zone: Zone) -> Bool {
+  any at, pipe in site.pipes {
+    feeds(site.pipes, at, zone.pipe) and zone.needs.flow > pipe.limit
+  }
 }
 
 // A zone with a boost is treated as if it had that many fewer minutes to spare.
 pub fn dispatch(site: Site, window: Window, goals: [Int], boosts: [Int]) -> List<List<Run>> {
   proved require are_goals(site, window, goals)
   claim is_safe(site, window, result)
+  claim withholds_nothing(site, window, result)
 
   var progress = goals.map(left => Progress { left })
   for minute in 0..window {
     invariant is_on_course(site, minute, goals, progress)
+    invariant withholds_nothing(site, minute, timetable_of(progress))
 
     spec before = progress
     is_on = grant(site, requests_at(site, window, minute, progress, boosts))
     water_zones(edit progress, is_on, minute)
     proof stays_on_course(site, minute, goals, before, progress, is_on)
+    proof still_withholds_nothing(site, window, minute, goals, before, progress, is_on)
   }
 
   progress.map(zone => zone.runs)
@@ -58,6 +76,12 @@ fn requests_at(
 ) -> List<Request> {
   proved require progress.size == site.zones.size
   claim are_distinct(site, result)
+  claim every at, zone in site.zones {
+    if progress[at].may_run(zone.needs, minute) {
+      any request in result { request.zone == at }
+    }
+  }
+
   claim every request in result {
     progress[request.zone].may_run(site.zones[request.zone].needs, minute)
   }
@@ -86,9 +110,12 @@ fn grant(site: Site, requests: [Request]) -> List<Bool> {
     }
   }
 
+  claim every request in requests { is_settled(site, result, request.zone) }
+
   var is_on = List.filled(site.zones.size, false), spare = empty_pipes(site)
-  for request in requests {
+  for turn, request in requests {
     invariant is_on.size == site.zones.size and is_spare(site, is_on, spare)
+    invariant every earlier in 0..turn { is_settled(site, is_on, requests[earlier].zone) }
 
     zone = site.zones[request.zone]
     if has_room(site, zone, spare) {

@@ -1,7 +1,7 @@
 // What makes a timetable safe, stated once for proofs, and a check that's proved to agree with it.
 // A timetable has a list of runs for each zone of the site, in the same order.
 
-import ./site { Minutes, Pipe, Site, Watering }
+import ./site { Minutes, Pipe, Site, Watering, Zone }
 
 // The length of the night, in minutes.
 pub type Window = Int where 1 <= it <= 24 * 60
@@ -73,7 +73,37 @@ pub spec fn feeds(pipes: [Pipe], upstream: Int, pipe: Int) -> Bool {
     and feeds(pipes, upstream, parent)
 }
 
-// Checks any timetable against all the rules, so that tests can try the rules themselves.
+// A zone that's left short never stood idle while its pipes had room for it.
+pub spec fn withholds_nothing(site: Site, window: Int, timetable: [List<Run>]) -> Bool {
+  timetable.size == site.zones.size and every at, zone in site.zones {
+    if watered(timetable[at]) < zone.needs.total {
+      every minute in 0..window {
+        if is_idle(zone.needs, timetable[at], minute) {
+          is_crowded_out(site, timetable, zone, minute)
+        }
+      }
+    }
+  }
+}
+
+// The zone is off in this minute, though its earlier runs leave it free to carry on or to start.
+pub spec fn is_idle(needs: Watering, runs: [Run], minute: Int) -> Bool {
+  every run in runs {
+    run.start > minute
+      or (run.end == minute and run.end - run.start < needs.longest_run)
+      or (run.end < minute and minute - run.end >= needs.soak)
+  }
+}
+
+// Turning the zone on as well would overload one of its pipes.
+pub spec fn is_crowded_out(site: Site, timetable: [List<Run>], zone: Zone, minute: Int) -> Bool {
+  any at, pipe in site.pipes {
+    feeds(site.pipes, at, zone.pipe)
+      and load(site, timetable, at, minute) + zone.needs.flow.units > pipe.limit.units
+  }
+}
+
+// Checks that any timetable is safe, so that tests can try the rules themselves.
 pub fn check(site: Site, window: Window, timetable: [List<Run>]) -> Bool {
   claim result == is_safe(site, window, timetable)
 

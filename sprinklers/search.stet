@@ -14,6 +14,7 @@ const jitter = 20
 // Returns the timetable that misses the fewest minutes.
 pub fn best_timetable(site: Site, window: Window, attempts: Attempts) -> List<List<Run>> {
   claim rules.is_safe(site, window, result)
+  claim rules.withholds_nothing(site, window, result)
 
   goals = dispatch.goals(site, window)
   var boosts = List.filled(site.zones.size, 0), rng = random.new(1)
@@ -22,7 +23,7 @@ pub fn best_timetable(site: Site, window: Window, attempts: Attempts) -> List<Li
     invariant if attempt == 0 {
       fewest_missing == Int.max_value()
     } else {
-      rules.is_safe(site, window, best)
+      rules.is_safe(site, window, best) and rules.withholds_nothing(site, window, best)
     }
 
     timetable = dispatch.dispatch(site, window, goals, boosts)

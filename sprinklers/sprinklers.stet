@@ -45,6 +45,7 @@ pub data Shortfall { zone: Text, missing_minutes: Int }
 // and is a panic.
 pub fn plan(site: Site, window: Window, attempts: Attempts = default_attempts) -> Plan {
   claim rules.is_safe(site, window, result.timetable)
+  claim rules.withholds_nothing(site, window, result.timetable)
   claim lists_shortfalls(site, result.timetable, result.shortfalls)
   claim adds_up(site, result.timetable, result.shortfalls)
   claim (result.verdict is :complete) == rules.is_complete(site, result.timetable)

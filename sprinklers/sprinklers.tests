@@ -74,6 +74,62 @@ fn expect_sound_plan(site: Site, window: Window, attempts: Attempts) {
   expect verdict_lines(site, window, night.verdict).all(line => not line.is_empty())
 }
 
+// Returns a zone and a minute at which it could safely be given more water, if there is one.
+fn withheld_minute(site: Site, window: Window, timetable: [List<Run>]) -> (Int, Int)? {
+  var trial = copy timetable
+  for at, runs in timetable {
+    for minute in 0..window {
+      trial[at] = with_minute(runs, minute)
+      if rules.check(site, window, trial) { return (at, minute) }
+    }
+
+    trial[at] = runs
+  }
+
+  none
+}
+
+// Adds a minute to the runs, and joins any that then touch.
+fn with_minute(runs: [Run], minute: Int) -> List<Run> {
+  var joined = List<Run>()
+  for run in (runs + [Run { start: minute, end: minute + 1 }]).sorted_by(run => run.start) {
+    if edit joined.last() is some(last) and last.end == run.start {
+      last.end = run.end
+    } else {
+      joined.push(run)
+    }
+  }
+
+  joined
+}
+
+test "a minute that's withheld is noticed" {
+  site = on_one_pipe(10, [needs(10, 25, 10, 20)])
+  expect withheld_minute(site, 31, [[]]) == (0, 0)
+  expect withheld_minute(site, 31, [[Run { start: 0, end: 9 }]]) == (0, 9)
+  expect withheld_minute(site, 31, [[Run { start: 0, end: 10 }]]) == (0, 30)
+  expect withheld_minute(site, 30, [[Run { start: 0, end: 10 }]]) is none
+}
+
+test "no zone could safely be given one more minute" (sketch: Sketch, window: ShortWindow) {
+  site = sketch.site()
+  expect withheld_minute(site, window, plan(site, window).timetable) is none
+}
+
+test "no minute is withheld on a long night that can't fit" {
+  set_time_limit(120s)
+
+  var short_nights = 0
+  for seed in 0..12 {
+    (site, window) = contested_night(seed)
+    night = plan(site, window, attempts: 3)
+    expect withheld_minute(site, window, night.timetable) is none
+    if night.shortfalls.size > 0 { short_nights += 1 }
+  }
+
+  expect short_nights >= 8
+}
+
 fn why_impossible(site: Site, window: Window) -> List<Text> {
   verdict_lines(site, window, plan(site, window).verdict)
 }

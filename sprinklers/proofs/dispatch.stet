@@ -1,4 +1,4 @@
-// Why each minute that the planner adds keeps the timetable safe.
+// Why each minute that the planner adds keeps the timetable safe, and withholds no water.
 part of dispatch
 
 spec fn timetable_of(progress: [Progress]) -> [List<Run>] { progress.map(zone => zone.runs) }
@@ -145,6 +145,7 @@ proof fn stays_on_course(
 
   require every at, pipe in site.pipes { flow_through(site, is_on, at) <= pipe.limit.units }
   claim is_on_course(site, minute + 1, goals, after)
+  claim adds_minute(timetable_of(before), timetable_of(after), is_on, minute)
 
   prove every at, zone in after {
     respects_zone(site.zones[at].needs, minute + 1, zone.runs)
@@ -162,4 +163,68 @@ proof fn stays_on_course(
   }
 
   loads_after_minute(site, minute, timetable_of(before), timetable_of(after), is_on)
+}
+
+// The zone is on, or those that are on leave no room for it.
+spec fn is_settled(site: Site, is_on: [Bool], zone: Int) -> Bool {
+  0 <= zone < site.zones.size
+    and zone < is_on.size
+    and (is_on[zone] or any at, pipe in site.pipes {
+      feeds(site.pipes, at, site.zones[zone].pipe)
+        and flow_through(site, is_on, at) + site.zones[zone].needs.flow.units > pipe.limit.units
+    })
+}
+
+proof fn watering_adds_no_idle_minute(
+  needs: Watering,
+  minute: Int,
+  before: Progress,
+  after: Progress,
+  other: Int,
+) {
+  require after.follows(before, minute), other <= minute, rules.is_idle(needs, after.runs, other)
+  claim other < minute and rules.is_idle(needs, before.runs, other)
+}
+
+proof fn still_withholds_nothing(
+  site: Site,
+  window: Window,
+  minute: Int,
+  goals: [Int],
+  before: [Progress],
+  after: [Progress],
+  is_on: [Bool],
+) {
+  require 0 <= minute < window, are_goals(site, window, goals)
+  require is_on_course(site, minute, goals, before), is_on_course(site, minute + 1, goals, after)
+  require all_follow(before, after, is_on, minute)
+  require adds_minute(timetable_of(before), timetable_of(after), is_on, minute)
+  require every at, zone in site.zones {
+    if before[at].may_run(zone.needs, minute) { is_settled(site, is_on, at) }
+  }
+
+  require withholds_nothing(site, minute, timetable_of(before))
+  claim withholds_nothing(site, minute + 1, timetable_of(after))
+
+  loads_after_minute(site, minute, timetable_of(before), timetable_of(after), is_on)
+  prove every at in 0..site.zones.size, other in 0..=minute {
+    if watered(after[at].runs) < site.zones[at].needs.total
+        and rules.is_idle(site.zones[at].needs, after[at].runs, other) {
+      rules.is_crowded_out(site, timetable_of(after), site.zones[at], other)
+    }
+  } by {
+    spec zone = site.zones[at]
+    if is_on[at] {
+      watering_adds_no_idle_minute(zone.needs, minute, before[at], after[at], other)
+    }
+
+    prove timetable_of(before)[at] == before[at].runs
+    if other < minute {
+      prove rules.is_crowded_out(site, timetable_of(before), zone, other)
+    } else if not is_too_large(site, zone) {
+      // The zone can't have reached its goal, so it made a request.
+      reasons.idle_zone_could_get_more(zone.needs, window, before[at].runs, minute)
+      prove is_settled(site, is_on, at)
+    }
+  }
 }

@@ -105,3 +105,24 @@ proof fn rest_is_limited(needs: Watering, window: Int, runs: [Run], minute: Int)
   spaced_runs_fit_capacity(needs, runs, window, minute)
   capacity_is_most_in(needs, window - minute)
 }
+
+// A zone that's free to run for another minute hasn't yet had the most that the night allows.
+pub proof fn idle_zone_could_get_more(needs: Watering, window: Window, runs: [Run], minute: Int) {
+  require 0 <= minute < window,
+    respects_zone(needs, minute, runs),
+    rules.is_idle(needs, runs, minute)
+  claim watered(runs) < needs.most_in(window)
+
+  capacity_is_most_in(needs, window)
+  rest_is_limited(needs, minute, runs, 0)
+  if runs.last() is some(last) {
+    safe_runs_are_spaced(needs, runs, last.end)
+    if last.end == minute {
+      spaced_runs_fit_capacity(needs, runs[..runs.size - 1], last.start - needs.pause(), 0)
+      capacity_grows(needs, last.start - needs.pause(), window, last.end - last.start + 1)
+    } else {
+      spaced_runs_fit_capacity(needs, runs, last.end, 0)
+      capacity_grows(needs, last.end, window, 1)
+    }
+  }
+}
