@@ -45,11 +45,18 @@ pub spec fn is_too_large(site: Site, zone: Zone) -> Bool {
   }
 }
 
+// The limit only keeps the arithmetic from overflowing.
+pub spec fn are_boosts(site: Site, boosts: [Int]) -> Bool {
+  boosts.size == site.zones.size and every boost in boosts { 0 <= boost <= 1_000_000 }
+}
+
 // A zone with a boost is treated as if it had that many fewer minutes to spare.
 pub fn dispatch(site: Site, window: Window, goals: [Int], boosts: [Int]) -> List<List<Run>> {
-  proved require are_goals(site, window, goals)
+  proved require are_goals(site, window, goals) and are_boosts(site, boosts)
+  claim never panics
   claim is_safe(site, window, result)
   claim withholds_nothing(site, window, result)
+  claim every at, runs in result { watered(runs) <= goals[at] }
 
   var progress = goals.map(left => Progress { left })
   for minute in 0..window {
@@ -176,6 +183,7 @@ fn has_room(site: Site, zone: Zone, spare: [Int]) -> Bool {
 
   var next: Size? = zone.pipe
   while next is some(pipe) {
+    decreases (next else -1) + 1
     invariant is_on_route(site, zone, next)
     invariant every at, room in spare {
       if is_passed(site, zone, next, at) { room >= zone.needs.flow.units }
@@ -198,6 +206,7 @@ fn take_flow(site: Site, zone: Zone, edit spare: List<Int>) {
 
   var next: Size? = zone.pipe
   while next is some(pipe) {
+    decreases (next else -1) + 1
     invariant is_on_route(site, zone, next) and spare.size == site.pipes.size
     invariant every at, room in spare {
       room

@@ -3,8 +3,10 @@
 
 import ./site { Minutes, Pipe, Site, Watering, Zone }
 
+pub const longest_window = 24 * 60
+
 // The length of the night, in minutes.
-pub type Window = Int where 1 <= it <= 24 * 60
+pub type Window = Int where 1 <= it <= longest_window
 
 // The zone turns on at `start` and off at `end`, in minutes from the start of the window. So one
 // run can take over a pipe at the very minute that another ends.
@@ -134,6 +136,8 @@ fn check_zone(needs: Watering, window: Window, runs: [Run]) -> Bool {
 }
 
 pub fn minutes_watered(runs: [Run]) -> Int {
+  proved require every run in runs { run.end <= longest_window }
+  claim never panics
   claim result == watered(runs)
 
   runs.sum(run => run.end - run.start)

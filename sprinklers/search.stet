@@ -13,6 +13,8 @@ const jitter = 20
 
 // Returns the timetable that misses the fewest minutes.
 pub fn best_timetable(site: Site, window: Window, attempts: Attempts) -> List<List<Run>> {
+  claim never panics
+  claim terminates
   claim rules.is_safe(site, window, result)
   claim rules.withholds_nothing(site, window, result)
 
@@ -20,6 +22,7 @@ pub fn best_timetable(site: Site, window: Window, attempts: Attempts) -> List<Li
   var boosts = List.filled(site.zones.size, 0), rng = random.new(1)
   var best = List<List<Run>>(), fewest_missing = Int.max_value()
   for attempt in 0..attempts {
+    invariant dispatch.are_boosts(site, boosts)
     invariant if attempt == 0 {
       fewest_missing == Int.max_value()
     } else {
@@ -28,11 +31,14 @@ pub fn best_timetable(site: Site, window: Window, attempts: Attempts) -> List<Li
 
     timetable = dispatch.dispatch(site, window, goals, boosts)
     missing = List.filled_by(goals.size, at => goals[at] - rules.minutes_watered(timetable[at]))
+    prove every minutes in missing { 0 <= minutes <= window }
     if missing.sum() < fewest_missing { (best, fewest_missing) = (timetable, missing.sum()) }
     if fewest_missing == 0 { break }
 
     // Old boosts fade, and the jitter keeps the search from going round the same few orders.
     for at, minutes in missing {
+      invariant dispatch.are_boosts(site, boosts)
+
       boosts[at] = boosts[at] * 9 / 10 + rng.below(jitter)
       if minutes > 0 { boosts[at] += minutes + boost_when_short }
     }

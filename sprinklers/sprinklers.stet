@@ -130,12 +130,20 @@ pub spec fn adds_up(site: Site, timetable: [List<Run>], shortfalls: [Shortfall])
 
 fn find_shortfalls(site: Site, timetable: [List<Run>]) -> List<Shortfall> {
   require timetable.size == site.zones.size
-  proved require every at, zone in site.zones { rules.watered(timetable[at]) <= zone.needs.total }
+  proved require every at, zone in site.zones {
+    rules.respects_zone(zone.needs, rules.longest_window, timetable[at])
+  }
+
+  claim never panics
   claim lists_shortfalls(site, timetable, result)
   claim adds_up(site, timetable, result)
 
   var shortfalls = List<Shortfall>()
   for at, zone in site.zones {
+    invariant timetable[..at].sum(runs => rules.watered(runs))
+        + shortfalls.sum(short => short.missing_minutes)
+      == site.zones[..at].sum(each => each.needs.total)
+
     missing_minutes = zone.needs.total - rules.minutes_watered(timetable[at])
     if missing_minutes > 0 {
       shortfalls.push(Shortfall { zone: zone.name, missing_minutes })
