@@ -32,3 +32,23 @@ test "nearly all tightly packed nights are fitted" {
 test "more attempts never miss more minutes" (sketch: Sketch) {
   expect missing_minutes(sketch.site(), 40, 5) <= missing_minutes(sketch.site(), 40, 1)
 }
+
+test "a worse attempt never replaces a better one" {
+  site = packed_site(each(0..3), 16, 50, 420)
+  missing = List.filled_by(12, at => missing_minutes(site, 360, attempts: at + 1))
+  expect missing.reversed().is_sorted()
+}
+
+test "the best attempt is kept, even if none fits" {
+  // The north pipe's zones fit only in a later attempt, and the south's are always 2 minutes short.
+  var site = Site.new("main", 20)
+  for pipe in ["north", "south"] { site.add_pipe(pipe, from: "main", limit: 10) }
+  for at in 0..2 {
+    site.add_zone("small {at}", "north", needs(4, 10, 10, 60))
+    site.add_zone("large {at}", "north", needs(6, 9, 9, 60))
+    site.add_zone("crowded {at}", "south", needs(10, 11, 11, 0))
+  }
+
+  expect missing_minutes(site, 20, 1) > 2
+  expect missing_minutes(site, 20, 200) == 2
+}

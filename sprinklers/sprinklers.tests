@@ -217,6 +217,14 @@ test "zones that have to take turns can be impossible with water to spare" {
   ]
 }
 
+test "a zone that's impossible by itself isn't held against its pipes" {
+  fitting = needs(10, 30, 30, 0)
+  expect plan(on_one_pipe(10, [fitting, needs(10, 31, 31, 0)]), 30).verdict
+    == :impossible([:night_too_short(1)])
+  expect plan(on_one_pipe(10, [fitting, needs(11, 30, 30, 0)]), 30).verdict
+    == :impossible([:pipe_too_small(1, 0)])
+}
+
 test "only an overcrowded pipe cuts the search short" {
   crowd = Crowd { pipe: 0, zones: [0, 1], deadline: 10 }
   expect useful_attempts(200, [:night_too_short(0), :pipe_too_small(1, 0)]) == 200

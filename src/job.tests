@@ -81,6 +81,11 @@ test "a mistake in a zone or the window is refused, and says where it is" {
     == `"window.end": must be a whole minute`
 }
 
+test "a name can't be blank" {
+  expect refusal(file(zones: [lawn.replace("lawn", " ")])) == `"zones[0].name": can't be blank`
+  expect refusal(file(pipes: [supply, branch("", "main")])) == `"pipes[1].name": can't be blank`
+}
+
 test "a damaged file is read or refused, and never crashes the reader" (
   position: u16,
   new_byte: u8?,
