@@ -123,6 +123,7 @@ fn grant(site: Site, requests: [Request]) -> List<Bool> {
   for turn, request in requests {
     invariant is_on.size == site.zones.size and is_spare(site, is_on, spare)
     invariant every earlier in 0..turn { is_settled(site, is_on, requests[earlier].zone) }
+    invariant every later in turn..requests.size { not is_on[requests[later].zone] }
 
     zone = site.zones[request.zone]
     if has_room(site, zone, spare) {
