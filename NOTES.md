@@ -10,8 +10,9 @@
 2. No soak pause is shorter than I asked for.
 3. No run is longer than I allowed, and no zone gets more water than I asked for.
 4. Nothing runs outside my window.
-5. Every zone that's left short is named, with the minutes that it's missing.
-6. I'm told that the job is impossible only if it is, and then I'm told why.
+5. Every zone that's left short is named once, with the minutes that it's missing.
+6. I'm told that the job is impossible only if it is, and then I'm told why, in figures that I can check.
+7. Water isn't withheld from a short zone while it's free to run and its pipes have room.
 
 ## Other rules
 - A run may be shorter than the zone's longest, down to a minute, and the full soak pause still follows it. The last run needs no pause before the window ends.
@@ -20,6 +21,7 @@
 - A zone whose total is 0 gets no runs, and never makes a job impossible. A pipe whose limit is 0 is closed.
 - When not everything fits, the timetable is the one tried that misses the fewest minutes in all. The shortfall isn't shared out evenly, so a zone may get nothing.
 - A zone that's impossible by itself is left out of the reasons about its pipes, and each pipe gets at most one reason. So mending the reasons given may bring up another.
+- In an explanation, the time that a pipe's zones take is rounded up to a whole minute.
 - If a pipe is shown to be overcrowded, only a tenth of the attempts are made, rounded up.
 - Names are compared exactly. Two pipes can't share one, nor can two zones, and in a job file a name can't be blank.
 - A job file is refused if it has an unknown field, a second pipe with no "from", or a window that ends when it starts.

@@ -87,23 +87,29 @@ fn main() {
 - A pipe can't carry its zones' water in time.
 - So few of a pipe's zones can run at once that their turns take too long.
 
-The last two may be about just the first part of the night, when soak pauses force the zones to start early.
+The last two may be about just the first part of the night, when soak pauses force the zones to start early. `explain` fails with `FalseReason` if the reason doesn't hold for the site and the window that you pass.
 
 The planner goes through the night a minute at a time, and gives the water to the zones with the least time to spare. If some are left short, it tries again in their favor. A night of 2,000 zones takes well under a second if the first attempt fits, and some seconds if all 200 are needed.
 
 ## How sure it is
 
-**Checked on every call,** by checks that are proved right. The planner only proposes, and `plan` would panic rather than return something that fails them.
+**Proved,** for every site and window:
 - No pipe is overloaded at any instant, no pause is shortened, no run is stretched, no zone is overwatered, and nothing runs outside the window.
-- If the job is called impossible, there's at least one reason, and each reason rules out every timetable in whole minutes.
+- A zone that's left short was never off in a minute when it was free to run and its pipes had room. That doesn't make the timetable the best one, since moving other runs might fit more.
+- The search for a timetable always ends, and never panics.
+- The zones left short are exactly those that are named, once each, with their missing minutes. The minutes watered and missing add up to those that you asked for. The verdict is `complete` exactly when none are missing.
+- `explain` accepts every reason that `plan` gives, refuses any reason if the job can be done, and never panics.
+- A site's pipes form one tree, and each pipe and zone is attached to the pipe that you named. No two pipes share a name, nor do two zones. One is refused only if its name is taken or its pipe is unknown.
 
-**Proved:**
-- The zones left short are exactly those that are named, each with its missing minutes. The verdict is `complete` exactly when there are none.
-- A site's pipes form one tree, and each pipe and zone is attached to the pipe that you named.
+The proofs stop at the values that the library returns. They cover no text.
+
+**Checked on every call,** by a check that's proved right:
+- If the job is called impossible, there's at least one reason, and each reason rules out every timetable in whole minutes. The search for reasons only proposes, and `plan` would panic rather than return a false one.
 
 **Only tested:**
-- That the planner finds a timetable or a reason when there is one. It doesn't always. On 600 tiny sites that were also searched in full, it missed a timetable for 2 and a reason for 11, and said `undecided`. It fits at least 38 of 40 larger nights that were packed tight.
-- That no call panics.
-- Reading the job file, the printed timetable and its clock times, and the wording and figures of an explanation. test/run.py checks the printed timetables of sites with up to 20,000 zones.
+- That the planner fits everything, or finds a reason, when it could. It doesn't always. On 600 tiny sites that were also searched in full, it missed a timetable for 2 and a reason for 11, and said `undecided`. It fits at least 38 of 40 larger nights that were packed tight.
+- That the search for reasons never panics or proposes a false one, either of which would leave you with no plan. It's tried on generated sites with flows of any size, closed pipes and windows of up to a day.
+- The words and figures of an explanation. On 400 generated nights, each name and figure is compared with a slow count. The division that rounds the minutes up is proved, but what's divided is only tested.
+- Reading the job file, and the printed timetable and its clock times. test/run.py checks the printed timetables of sites with up to 20,000 zones, and works each printed reason out again from the job file.
 
 [NOTES.md](NOTES.md) has the open questions and the smaller rules.
