@@ -136,7 +136,15 @@ pub fn Site.add_zone(edit self, name: Str, pipe: Str, needs: Watering) fails Sit
 
 // Returns the positions of the pipes that a zone's water comes through, ending with the supply.
 pub fn Site.route(self, zone: Zone) -> List<Size> {
+  require zone.pipe < @pipes.size
+  claim result.size > 0 and every pipe in result { pipe < @pipes.size }
+
   var route: List<Size> = [zone.pipe]
-  while @pipes[route[route.size - 1]].parent is some(parent) { route.push(parent) }
+  while @pipes[route[route.size - 1]].parent is some(parent) {
+    decreases route[route.size - 1]
+
+    route.push(parent)
+  }
+
   route
 }

@@ -44,6 +44,8 @@ pub data Shortfall { zone: Text, missing_minutes: Int }
 // The reasons are checked before they're returned. A failed check would be a bug in the planner,
 // and is a panic.
 pub fn plan(site: Site, window: Window, attempts: Attempts = default_attempts) -> Plan {
+  claim never panics except [confirmed_reasons]
+  claim terminates
   claim rules.is_safe(site, window, result.timetable)
   claim rules.withholds_nothing(site, window, result.timetable)
   claim lists_shortfalls(site, result.timetable, result.shortfalls)
