@@ -96,7 +96,7 @@ The planner goes through the night a minute at a time, and gives the water to th
 **Proved,** for every site and window:
 - No pipe is overloaded at any instant, no pause is shortened, no run is stretched, no zone is overwatered, and nothing runs outside the window.
 - A zone that's left short was never off in a minute when it was free to run and its pipes had room. That doesn't make the timetable the best one, since moving other runs might fit more.
-- The search for a timetable always ends, and never panics.
+- `plan` always ends, and never panics unless the check on its reasons, below, fails.
 - The zones left short are exactly those that are named, once each, with their missing minutes. The minutes watered and missing add up to those that you asked for. The verdict is `complete` exactly when none are missing.
 - `explain` accepts every reason that `plan` gives, refuses any reason if the job can be done, and never panics.
 - A site's pipes form one tree, and each pipe and zone is attached to the pipe that you named. No two pipes share a name, nor do two zones. One is refused only if its name is taken or its pipe is unknown.
@@ -108,7 +108,7 @@ The proofs stop at the values that the library returns. They cover no text.
 
 **Only tested:**
 - That the planner fits everything, or finds a reason, when it could. It doesn't always. On 600 tiny sites that were also searched in full, it missed a timetable for 2 and a reason for 11, and said `undecided`. It fits at least 38 of 40 larger nights that were packed tight.
-- That the search for reasons never panics or proposes a false one, either of which would leave you with no plan. It's tried on generated sites with flows of any size, closed pipes and windows of up to a day.
+- That the search for reasons never proposes a false one, which would leave you with no plan. It's tried on generated sites with flows of any size, closed pipes and windows of up to a day.
 - The words and figures of an explanation. On 400 generated nights, each name and figure is compared with a slow count. The division that rounds the minutes up is proved, but what's divided is only tested.
 - Reading the job file, and the printed timetable and its clock times. test/run.py checks the printed timetables of sites with up to 20,000 zones, and works each printed reason out again from the job file.
 

@@ -82,8 +82,8 @@ fn pipe_reason(site: Site, window: Window, pipe: Size, zones: [Size]) -> Reason?
     }
 
     demands.retain(demand => demand.minutes > 0)
-    if demands.sum(demand => demand.flow) <= limit { break }
-    if demands.sum(demand => demand.flow * demand.minutes) > limit * deadline {
+    if demands.sum(demand => i128(demand.flow)) <= limit { break }
+    if demands.sum(demand => i128(demand.flow) * demand.minutes) > limit * deadline {
       return :too_much_water(crowd_of(pipe, demands, deadline))
     }
 
