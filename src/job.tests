@@ -86,6 +86,11 @@ test "a name can't be blank" {
   expect refusal(file(pipes: [supply, branch("", "main")])) == `"pipes[1].name": can't be blank`
 }
 
+test "a name that's only a direction mark is blank" {
+  expect refusal(file(zones: [lawn.replace("lawn", "\u{200e}")]))
+    == `"zones[0].name": can't be blank`
+}
+
 test "a damaged file is read or refused, and never crashes the reader" (
   position: u16,
   new_byte: u8?,

@@ -115,6 +115,14 @@ test "a name can't add a line or control the terminal" with scenarios {
   })
 }
 
+test "a name with a direction mark is printed the same way throughout" with scenarios {
+  with_park(text => {
+    short_night = text.replace("00:45", "00:25").replace("Bowling green", "NAME")
+    expect run_command("", input: short_night.replace("NAME", "דשא\u{200f} 1"))
+      == run_command("", input: short_night.replace("NAME", "דשא 1"))
+  })
+}
+
 test "bad input prints no timetable" with scenarios {
   with_park(text => {
     expect run_command("x")
