@@ -23,5 +23,6 @@
 - A zone that's impossible by itself is left out of the reasons about its pipes, and each pipe gets at most one reason. So mending the reasons given may bring up another.
 - In an explanation, the time that a pipe's zones take is rounded up to a whole minute.
 - If a pipe is shown to be overcrowded, only a tenth of the attempts are made, rounded up.
-- Names are compared exactly. Two pipes can't share one, nor can two zones, and in a job file a name can't be blank.
+- Names are compared exactly. Two pipes can't share one, nor can two zones, and in a job file a name can't be blank or hold only characters that take no space.
+- When a name is printed, its control characters become � and its invisible direction marks are left out.
 - A job file is refused if it has an unknown field, a second pipe with no "from", or a window that ends when it starts.

@@ -3,6 +3,7 @@
 import json { Json }
 import sprinklers { Flow, Minutes, Site, Watering, Window }
 import time
+import unicode
 
 const minutes_in_day = 24 * 60
 
@@ -23,10 +24,14 @@ pub JobError is Shown {
   }
 }
 
-type Name = Text where not it.is_blank(), "can't be blank"
+type Name = Text where has_visible_char(it), "can't be blank"
 type ZoneFlow = Flow where it > 0, "must be above 0"
 type RunMinutes = Minutes where it > 0, "must be at least 1"
 type ClockTime = time.TimeOfDay where it.second == 0 and it.ms == 0, "must be a whole minute"
+
+fn has_visible_char(text: Str) -> Bool {
+  text.chars.any(character => not character.is_space() and unicode.char_width(character) > 0)
+}
 
 data JobFile { window: WindowEntry, pipes: List<PipeEntry>, zones: List<ZoneEntry> }
 

@@ -1,6 +1,5 @@
 // Writes a plan out for a groundskeeper to read.
 
-import printf
 import sprinklers { Plan }
 import unicode
 import ./job { Job }
@@ -27,9 +26,10 @@ pub fn report(job: Job, plan: Plan) -> Text {
     }
   }
 
-  // Names come from the file, and mustn't be able to add lines or to control the terminal.
-  summary = lines.map(line => printf.replace_control_chars(line)).join("\n")
-  "{timetable(job, plan)}\n{summary}\n"
+  // Names come from the file, and mustn't be able to add lines or to control the terminal. A table
+  // of one column makes them safe in just the way that the timetable does, so that they match.
+  summary = unicode.format_table(lines.map(line => [line]), [])
+  "{timetable(job, plan)}\n{summary}"
 }
 
 // Lists the runs by their starts. Those that start together keep the order of the file.
