@@ -2,6 +2,7 @@
 // to wait. The proofs don't depend on the order in which zones are offered water, so that's free to
 // tune.
 
+import ./layout as layouts { Layout }
 import ./reasons
 import ./rules {
   Run, Window, feeds, is_running, is_safe, respects_zone, watered, withholds_nothing,
@@ -22,9 +23,14 @@ type Request { zone: Size, urgency: Urgency, slack: Int }
 pub fn goals(site: Site, window: Window) -> List<Int> {
   claim are_goals(site, window, result)
 
-  spare = empty_pipes(site)
+  layout = Layout.new(site)
+  spare = layout.empty_pipes(site)
   site.zones.map(zone => {
-    if has_room(site, zone, spare) { min(zone.needs.total, zone.needs.most_in(window)) } else { 0 }
+    if layout.has_room(site, zone, spare) {
+      min(zone.needs.total, zone.needs.most_in(window))
+    } else {
+      0
+    }
   })
 }
 
@@ -58,13 +64,14 @@ pub fn dispatch(site: Site, window: Window, goals: [Int], boosts: [Int]) -> List
   claim withholds_nothing(site, window, result)
   claim every at, runs in result { watered(runs) <= goals[at] }
 
+  layout = Layout.new(site)
   var progress = goals.map(left => Progress { left })
   for minute in 0..window {
     invariant is_on_course(site, minute, goals, progress)
     invariant withholds_nothing(site, minute, timetable_of(progress))
 
     spec before = progress
-    is_on = grant(site, requests_at(site, window, minute, progress, boosts))
+    is_on = grant(site, layout, requests_at(site, window, minute, progress, boosts))
     water_zones(edit progress, is_on, minute)
     proof stays_on_course(site, minute, goals, before, progress, is_on)
     proof still_withholds_nothing(site, window, minute, goals, before, progress, is_on)
@@ -107,8 +114,8 @@ fn requests_at(
 }
 
 // Grants each request in turn if its pipes still have room, and returns which zones are on.
-fn grant(site: Site, requests: [Request]) -> List<Bool> {
-  proved require are_distinct(site, requests)
+fn grant(site: Site, layout: Layout, requests: [Request]) -> List<Bool> {
+  proved require layout.describes(site) and are_distinct(site, requests)
   claim result.size == site.zones.size
   claim every at, pipe in site.pipes { flow_through(site, result, at) <= pipe.limit.units }
   claim every at, is_on in result {
@@ -119,16 +126,16 @@ fn grant(site: Site, requests: [Request]) -> List<Bool> {
 
   claim every request in requests { is_settled(site, result, request.zone) }
 
-  var is_on = List.filled(site.zones.size, false), spare = empty_pipes(site)
+  var is_on = List.filled(site.zones.size, false), spare = layout.empty_pipes(site)
   for turn, request in requests {
-    invariant is_on.size == site.zones.size and is_spare(site, is_on, spare)
+    invariant is_on.size == site.zones.size and is_spare(site, layout, is_on, spare)
     invariant every earlier in 0..turn { is_settled(site, is_on, requests[earlier].zone) }
     invariant every later in turn..requests.size { not is_on[requests[later].zone] }
 
     zone = site.zones[request.zone]
-    if has_room(site, zone, spare) {
+    if layout.has_room(site, zone, spare) {
       proof turning_on_adds_flow(site, is_on, request.zone)
-      take_flow(site, zone, edit spare)
+      layout.take_flow(site, zone, edit spare)
       is_on[request.zone] = true
     }
   }
@@ -170,51 +177,5 @@ fn Progress.water(edit self, minute: Int) {
     run.end += 1
   } else {
     @runs.push(Run { start: minute, end: minute + 1 })
-  }
-}
-
-// Returns the flow that each pipe has to spare when nothing is running, in thousandths.
-fn empty_pipes(site: Site) -> List<Int> { site.pipes.map(pipe => pipe.limit.units) }
-
-fn has_room(site: Site, zone: Zone, spare: [Int]) -> Bool {
-  proved require zone.pipe < site.pipes.size and spare.size == site.pipes.size
-  claim result == every at, room in spare {
-    if feeds(site.pipes, at, zone.pipe) { room >= zone.needs.flow.units }
-  }
-
-  var next: Size? = zone.pipe
-  while next is some(pipe) {
-    decreases (next else -1) + 1
-    invariant is_on_route(site, zone, next)
-    invariant every at, room in spare {
-      if is_passed(site, zone, next, at) { room >= zone.needs.flow.units }
-    }
-
-    if spare[pipe] < zone.needs.flow.units { return false }
-    next = site.pipes[pipe].parent
-  }
-
-  true
-}
-
-fn take_flow(site: Site, zone: Zone, edit spare: List<Int>) {
-  proved require zone.pipe < site.pipes.size and spare.size == site.pipes.size
-  claim spare.size == site.pipes.size
-  claim every at, room in spare {
-    room
-      == (old spare)[at] - if feeds(site.pipes, at, zone.pipe) { zone.needs.flow.units } else { 0 }
-  }
-
-  var next: Size? = zone.pipe
-  while next is some(pipe) {
-    decreases (next else -1) + 1
-    invariant is_on_route(site, zone, next) and spare.size == site.pipes.size
-    invariant every at, room in spare {
-      room
-        == (old spare)[at] - if is_passed(site, zone, next, at) { zone.needs.flow.units } else { 0 }
-    }
-
-    spare[pipe] -= zone.needs.flow.units
-    next = site.pipes[pipe].parent
   }
 }

@@ -46,19 +46,6 @@ spec fn are_distinct(site: Site, requests: [Request]) -> Bool {
   }
 }
 
-// A walk from a zone to the supply visits `next` next, or is over if that's none.
-spec fn is_on_route(site: Site, zone: Zone, next: Size?) -> Bool {
-  pipe = next else return true
-  pipe < site.pipes.size and every at in 0..=pipe {
-    feeds(site.pipes, at, zone.pipe) == feeds(site.pipes, at, pipe)
-  }
-}
-
-// That walk has already been through the pipe.
-spec fn is_passed(site: Site, zone: Zone, next: Size?, pipe: Int) -> Bool {
-  feeds(site.pipes, pipe, zone.pipe) and if next is some(at) { pipe > at }
-}
-
 // `rules.load` and `rules.draw`, for a minute that isn't in the timetable yet.
 spec fn flow_through(site: Site, is_on: [Bool], pipe: Int) -> Int {
   range_list(0, site.zones.size).sum(zone => flow_to(site, is_on, pipe, zone))
@@ -73,9 +60,10 @@ spec fn flow_to(site: Site, is_on: [Bool], pipe: Int, zone: Int) -> Int {
   }
 }
 
-spec fn is_spare(site: Site, is_on: [Bool], spare: [Int]) -> Bool {
-  spare.size == site.pipes.size and every at, room in spare {
-    room >= 0 and room == site.pipes[at].limit.units - flow_through(site, is_on, at)
+spec fn is_spare(site: Site, layout: Layout, is_on: [Bool], spare: [i32]) -> Bool {
+  spare.size == site.pipes.size and every at, pipe in site.pipes {
+    room = layout.spare_in(spare, at)
+    room >= 0 and room == pipe.limit.units - flow_through(site, is_on, at)
   }
 }
 
