@@ -57,6 +57,12 @@ pub fn plan(site: Site, window: Window, attempts: Attempts = default_attempts) -
       and every reason in found { reasons.holds(site, window, reason) }
   }
 
+  // On a long mainline, looking for reasons takes far longer than an attempt does.
+  first_attempt = search.best_timetable(site, window, attempts: 1)
+  if find_shortfalls(site, first_attempt).is_empty() {
+    return Plan { timetable: first_attempt, shortfalls: [], verdict: :complete }
+  }
+
   found = confirmed_reasons(site, window)
   timetable = search.best_timetable(site, window, useful_attempts(attempts, found))
   shortfalls = find_shortfalls(site, timetable)

@@ -72,6 +72,7 @@ fn expect_sound_plan(site: Site, window: Window, attempts: Attempts) {
   night = plan(site, window, attempts)
   expect rules.check(site, window, night.timetable)
   expect verdict_lines(site, window, night.verdict).all(line => not line.is_empty())
+  if night.verdict is :complete { expect diagnosis.find_reasons(site, window) == [] }
 }
 
 // Returns a zone and a minute at which it could safely be given more water, if there is one.
