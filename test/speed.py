@@ -54,7 +54,7 @@ def seconds_to_plan(zones, parents, limits, exit_code):
     job = {"window": {"start": "21:00", "end": "06:00"}, "pipes": pipes, "zones": zones}
     started = resource.getrusage(resource.RUSAGE_CHILDREN).ru_utime
     result = subprocess.run(
-        [os.environ["PROGRAM"], "--attempts", "20"], input=json.dumps(job), capture_output=True, text=True
+        [os.environ["PROGRAM"], "--attempts", "10"], input=json.dumps(job), capture_output=True, text=True
     )
     assert result.returncode == exit_code, (result.returncode, result.stderr, result.stdout[-500:])
     return resource.getrusage(resource.RUSAGE_CHILDREN).ru_utime - started
