@@ -50,6 +50,8 @@ fn in_slot_order(site: Site) -> List<Size> {
     pipe < result.size and every earlier in 0..slot { result[earlier] != pipe }
   }
 
+  // For each pipe, the length of the longest line of pipes below it, and the last pipe of that
+  // line.
   var lengths = List.filled(site.pipes.size, 0)
   var far_ends = List.filled_by(site.pipes.size, at => at)
   for at, pipe in reverse site.pipes {
@@ -62,10 +64,14 @@ fn in_slot_order(site: Site) -> List<Size> {
     }
   }
 
-  List.filled_by(site.pipes.size, at => Size(at)).sorted_by(at => far_ends[at])
+  // The pipes that lead to the same far end make up one line.
+  var by_line = List.filled_by(site.pipes.size, at => (far_ends[at], Size(at)))
+  by_line.sort()
+  by_line.map(((_, pipe)) => pipe)
 }
 
-// Returns the flow that each slot has to spare when nothing is running, in thousandths.
+// Returns the flow that each slot has to spare when nothing is running, in thousandths. These are
+// 32 bits wide so that more of them can be handled at a time.
 pub fn Layout.empty_pipes(self, site: Site) -> List<i32> {
   proved require @describes(site)
   claim result.size == site.pipes.size
