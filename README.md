@@ -89,7 +89,7 @@ fn main() {
 
 The last two may be about just the first part of the night, when soak pauses force the zones to start early. `explain` fails with `FalseReason` if the reason doesn't hold for the site and the window that you pass.
 
-The planner goes through the night a minute at a time, and gives the water to the zones with the least time to spare. If some are left short, it tries again in their favor. A night of 2,000 zones takes well under a second if the first attempt fits, and some seconds if all 200 are needed.
+The planner goes through the night a minute at a time, and gives the water to the zones with the least time to spare. If some are left short, it tries again in their favor. A night of 2,000 zones takes well under a second if the first attempt fits, and about 10 seconds if all 200 are needed. That can double or triple if they're spread along a mainline of thousands of pipes.
 
 ## How sure it is
 
@@ -107,9 +107,10 @@ The proofs stop at the values that the library returns. They cover no text.
 - If the job is called impossible, there's at least one reason, and each reason rules out every timetable in whole minutes. The search for reasons only proposes, and `plan` would panic rather than return a false one.
 
 **Only tested:**
-- That the planner fits everything, or finds a reason, when it could. It doesn't always. On 600 tiny sites that were also searched in full, it missed a timetable for 2 and a reason for 11, and said `undecided`. It fits at least 38 of 40 larger nights that were packed tight.
+- That the planner fits everything, or finds a reason, when it could. It doesn't always, and a longer window can even do worse than a shorter one. On 600 tiny sites that were also searched in full, it missed a timetable for 2 and a reason for 11, and said `undecided`. It fits at least 38 of 40 larger nights that were packed tight.
 - That the search for reasons never proposes a false one, which would leave you with no plan. It's tried on generated sites with flows of any size, closed pipes and windows of up to a day.
 - The words and figures of an explanation. On 400 generated nights, each name and figure is compared with a slow count. The division that rounds the minutes up is proved, but what's divided is only tested.
+- The speed. test/speed.py compares long mainlines and other deep trees with short pipes.
 - Reading the job file, and the printed timetable and its clock times. test/run.py checks the printed timetables of sites with up to 20,000 zones, and works each printed reason out again from the job file.
 
 [NOTES.md](NOTES.md) has the open questions and the smaller rules.

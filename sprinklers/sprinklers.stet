@@ -78,7 +78,8 @@ pub fn plan(site: Site, window: Window, attempts: Attempts = default_attempts) -
 }
 
 // With a pipe that's known to be overcrowded, no attempt can end the search, and more of them only
-// trim the shortfall. A zone that's impossible by itself doesn't stop the others from fitting.
+// trim the shortfall. A zone that's impossible by itself only aims for what it could get alone, so
+// an attempt may still meet every goal.
 fn useful_attempts(attempts: Attempts, found: [Reason]) -> Attempts {
   is_overcrowded = found.any(reason => reason is :too_much_water(_) | :too_many_turns(_, _))
   if is_overcrowded { attempts.ceil_div(10) } else { attempts }
