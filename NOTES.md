@@ -4,7 +4,7 @@
 - **Do runs need seconds?** The spec gives no unit. All times are whole minutes, and "impossible" means that no timetable in whole minutes exists.
 - **What does a soak pause of 0 mean?** Two runs that touch would be one stretched run, so a zone is always off for at least a minute between runs.
 - **Do the clocks change during the night?** The spec names no date or time zone. Times are counted from the window's start, as on a clock that doesn't change. On a night when the clocks go forward, a controller that follows them would shorten a pause or a run.
-- **Who should go short?** The planner misses the fewest minutes in all, so one zone that asks for too much can take the whole night. On a pipe that feeds one zone at a time, a total of 600 in place of 60 can leave the others with nothing. The alternative is to serve first the zones that can be finished, or to share the shortfall out.
+- **Who should go short?** The planner misses the fewest minutes in all, so one zone that asks for too much can take the whole night. On a pipe that feeds one zone at a time, a zone that asks for one run of 600 minutes in a night of 480 leaves the others with nothing. The alternative is to serve first the zones that can be finished, or to share the shortfall out.
 - **Should small sites be searched in full?** The planner can miss a timetable even for three zones, and a longer window can do worse than a shorter one. Take three zones that run one at a time, for at most 10 minutes, with totals of 20, 20 and 40 and soaks of 0, 60 and 30. They're fitted in 130 minutes or 140, but left `undecided` in 131 to 139. A full search would settle such jobs, but it would be a second planner to maintain.
 - **Should names that look alike be refused?** "Pitch" and "Pitch " are two zones, which can't be told apart in the printed timetable. Refusing them would also refuse some files that are read today.
 - **Is one reason enough for a mainline?** Each overcrowded pipe gets its own reason, which lists its zones. For 200 zones along an overcrowded mainline that came to 65 reasons and 11,000 lines. Giving just the worst would be shorter, but would hide other pipes that are too small.
