@@ -1,4 +1,4 @@
-import ./samples { FreeSketch, Sketch, contested_night, needs, on_one_pipe }
+import ./samples { FreeSketch, Sketch, contested_night, needs, on_one_pipe, packed_site }
 
 fn times(night: Plan) -> List<Text> {
   night.timetable.map(runs => runs.map(run => "{run.start}-{run.end}").join(" "))
@@ -231,4 +231,26 @@ test "only an overcrowded pipe cuts the search short" {
   expect useful_attempts(200, [:night_too_short(0), :pipe_too_small(1, 0)]) == 200
   expect useful_attempts(200, [:too_much_water(crowd)]) == 20
   expect useful_attempts(1, [:too_many_turns(crowd, 1)]) == 1
+}
+
+// Returns a checksum of the timetables of those nights that are fully watered, and their number.
+fn fully_watered(sites: [Site], window: Window, attempts: Attempts) -> (Int, Int) {
+  var checksum = 0, count = 0
+  for site in sites {
+    night = plan(site, window, attempts)
+    if night.verdict is not :complete { continue }
+    for byte in times(night).join(",").bytes { checksum = (checksum * 257 + byte) % 1_000_000_007 }
+    count += 1
+  }
+
+  (checksum, count)
+}
+
+// The figures were recorded before zones had priorities. Most of these nights take several
+// attempts.
+test "a night that was fully watered keeps its timetable" {
+  set_time_limit(120s)
+
+  sites = List.filled_by(30, seed => packed_site(seed, 12, 50, 240))
+  expect fully_watered(sites, 240, default_attempts) == (753772341, 28)
 }
