@@ -26,11 +26,11 @@ A job file is JSON, like [examples/park.json](examples/park.json). With no file,
 |-|-|
 | `window` | `start` and `end`, as HH:MM. It may cross midnight. |
 | `pipes` | Each one's `name`, its flow `limit`, and the pipe that it branches `from`, in any order. The supply is the one pipe with no `from`. |
-| `zones` | Each one's `name`, `pipe` and `flow`, and its `total`, `longest_run` and `soak` in whole minutes. |
+| `zones` | Each one's `name`, `pipe` and `flow`, and its `total`, `longest_run` and `soak` in whole minutes. It may have a `priority`, from 1 (most important) to 9, which is otherwise 5. |
 
 Flows are in any one unit, with up to three decimal places. No number may be above a million.
 
-If not everything fits, you still get a safe timetable, and the zones left short are named. With a smaller supply and a shorter night:
+If not everything fits, you still get a safe timetable, and the zones left short are named, the most important first. With a smaller supply and a shorter night:
 
     sed 's/100/70/; s/22.5/30/; s/00:45/00:40/' examples/park.json | tmp/sprinklers
 

@@ -2,7 +2,7 @@
 
 import random
 import ./rules { Window }
-import ./site { Flow, Minutes, Site, Watering }
+import ./site { Flow, Minutes, Priority, Site, Watering }
 
 pub fn needs(flow: Flow, total: Minutes, longest_run: Minutes, soak: Minutes) -> Watering {
   Watering { flow, total, longest_run, soak }
@@ -15,10 +15,41 @@ pub fn on_one_pipe(limit: Flow, zones: [Watering]) -> Site {
   site
 }
 
+// Returns the site with its zones' priorities replaced by these, which are repeated as needed.
+pub fn with_priorities(site: Site, priorities: [Priority]) -> Site {
+  var ranked = pipes_of(site)
+  for at, zone in site.zones {
+    priority = priorities[at % priorities.size]
+    ranked.add_zone(zone.name, site.pipes[zone.pipe].name, zone.needs, priority)
+  }
+
+  ranked
+}
+
+// Returns the site without its zones.
+pub fn pipes_of(site: Site) -> Site {
+  var bare = Site.new(site.pipes[0].name, site.pipes[0].limit)
+  for pipe in site.pipes {
+    if pipe.parent is some(parent) {
+      bare.add_pipe(pipe.name, site.pipes[parent].name, pipe.limit)
+    }
+  }
+
+  bare
+}
+
 type SmallFlow = Int where 1 <= it <= 12
 type SmallMinutes = Int where 0 <= it <= 12
 data SketchedPipe { parent: u8, limit: SmallFlow }
-data SketchedZone { pipe: u8, flow: SmallFlow, total: u8, run: SmallFlow, soak: SmallMinutes }
+
+data SketchedZone {
+  pipe: u8,
+  flow: SmallFlow,
+  total: u8,
+  run: SmallFlow,
+  soak: SmallMinutes,
+  priority: Priority,
+}
 
 // A generated site, whose numbers are small enough that the zones get in each other's way.
 pub data Sketch { supply: SmallFlow, pipes: List<SketchedPipe>, zones: List<SketchedZone> }
@@ -31,14 +62,14 @@ pub fn Sketch.site(self) -> Site {
 
   for at, zone in @zones {
     watering = needs(Flow(zone.flow), zone.total % 40, zone.run, zone.soak)
-    site.add_zone("zone {at}", "pipe {Int(zone.pipe) % site.pipes.size}", watering)
+    site.add_zone("zone {at}", "pipe {Int(zone.pipe) % site.pipes.size}", watering, zone.priority)
   }
 
   site
 }
 
 // A generated site with any numbers that a caller could give.
-pub data FreeSketch { supply: Flow, pipes: List<(u8, Flow)>, zones: List<(u8, Watering)> }
+pub data FreeSketch { supply: Flow, pipes: List<(u8, Flow)>, zones: List<(u8, Watering, Priority)> }
 
 pub fn FreeSketch.site(self) -> Site {
   var site = Site.new("pipe 0", @supply)
@@ -46,8 +77,8 @@ pub fn FreeSketch.site(self) -> Site {
     site.add_pipe("pipe {at + 1}", "pipe {Int(parent) % (at + 1)}", limit)
   }
 
-  for at, (pipe, watering) in @zones {
-    site.add_zone("zone {at}", "pipe {Int(pipe) % site.pipes.size}", watering)
+  for at, (pipe, watering, priority) in @zones {
+    site.add_zone("zone {at}", "pipe {Int(pipe) % site.pipes.size}", watering, priority)
   }
 
   site

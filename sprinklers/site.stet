@@ -9,6 +9,11 @@ pub type Flow = Thousandths where 0 <= it <= 1_000_000
 
 pub type Minutes = Int where 0 <= it <= 1_000_000
 
+// 1 is the most important, and is served first when not everything fits.
+pub type Priority = Int where 1 <= it <= 9
+
+pub const default_priority = 5
+
 // What a zone needs in one night.
 pub data Watering { flow: Flow, total: Minutes, longest_run: Minutes, soak: Minutes }
   where flow > 0, "the flow must be above 0",
@@ -34,7 +39,7 @@ pub fn Watering.span_of(self, minutes: Minutes) -> Int { minutes + @pauses_for(m
 pub data Pipe { name: Text, limit: Flow, parent: Size? }
 
 // `pipe` is a position in the site's pipes.
-pub data Zone { name: Text, pipe: Size, needs: Watering }
+pub data Zone { name: Text, pipe: Size, needs: Watering, priority: Priority = default_priority }
 
 pub type Site {
   pub readonly pipes: List<Pipe>,
@@ -116,7 +121,13 @@ pub fn Site.add_pipe(edit self, name: Str, from: Str, limit: Flow) fails SiteErr
 }
 
 // Adds a zone at the end of the pipe named `pipe`.
-pub fn Site.add_zone(edit self, name: Str, pipe: Str, needs: Watering) fails SiteError {
+pub fn Site.add_zone(
+  edit self,
+  name: Str,
+  pipe: Str,
+  needs: Watering,
+  priority: Priority = default_priority,
+) fails SiteError {
   claim succeeds == ((old self).has_pipe(pipe) and not (old self).has_zone(name))
   claim if fails { identical(self, old self) }
   claim if succeeds {
@@ -125,12 +136,13 @@ pub fn Site.add_zone(edit self, name: Str, pipe: Str, needs: Watering) fails Sit
       and @pipes == old @pipes
       and added.name == name
       and added.needs == needs
+      and added.priority == priority
       and @pipes[added.pipe].name == pipe
   }
 
   if @zone_names.has(name) { fail :duplicate_zone(name) }
   position = @pipe_positions.get(pipe) else fail :unknown_pipe(pipe)
-  @zones.push(Zone { name, pipe: position, needs })
+  @zones.push(Zone { name, pipe: position, needs, priority })
   @zone_names.add(name)
 }
 

@@ -9,6 +9,13 @@ test "pipes branch from the supply, and zones sit at their ends" {
   expect site.zones == [Zone { name: "roses", pipe: 2, needs }]
 }
 
+test "a zone's priority is 5 unless another is given" {
+  var site = Site.new("main", 100)
+  site.add_zone("roses", pipe: "main", needs: needs)
+  site.add_zone("green", pipe: "main", needs: needs, priority: 1)
+  expect site.zones.map(zone => zone.priority) == [5, 1]
+}
+
 test "a name that's unknown or already taken is refused" {
   var site = Site.new("main", 100)
   site.add_zone("roses", pipe: "main", needs: needs)

@@ -12,6 +12,7 @@ import ./wording
 pub type Thousandths = sites.Thousandths
 pub type Flow = sites.Flow
 pub type Minutes = sites.Minutes
+pub type Priority = sites.Priority
 pub type Watering = sites.Watering
 pub type Pipe = sites.Pipe
 pub type Zone = sites.Zone
@@ -26,9 +27,11 @@ pub type FalseReason = wording.FalseReason
 pub type Attempts = search.Attempts
 
 pub const default_attempts = 200
+pub const default_priority = sites.default_priority
 
 // `timetable` has each zone's runs, earliest first, in the order of the site's zones. It's safe to
-// run even if some zones are left short.
+// run even if some zones are left short. `shortfalls` has the most important zones first, and is
+// otherwise in the site's order.
 pub data Plan { timetable: List<List<Run>>, shortfalls: List<Shortfall>, verdict: Verdict }
 
 pub type Verdict =
@@ -36,7 +39,7 @@ pub type Verdict =
   | impossible(List<Reason>)  // No timetable could do that. Each reason is enough by itself.
   | undecided                 // Some zones are short, but a timetable that fits may exist.
 
-pub data Shortfall { zone: Text, missing_minutes: Int }
+pub data Shortfall { zone: Text, missing_minutes: Int, priority: Priority = default_priority }
 
 // Plans a night that lasts `window` minutes. It tries up to `attempts` timetables, and stops at the
 // first that fits. The same arguments always give the same plan.
@@ -50,6 +53,7 @@ pub fn plan(site: Site, window: Window, attempts: Attempts = default_attempts) -
   claim rules.withholds_nothing(site, window, result.timetable)
   claim lists_shortfalls(site, result.timetable, result.shortfalls)
   claim adds_up(site, result.timetable, result.shortfalls)
+  claim is_by_priority(result.shortfalls)
   claim (result.verdict is :complete) == rules.is_complete(site, result.timetable)
   claim if result.verdict is :impossible(found) {
     reasons.is_impossible(site, window)
@@ -127,6 +131,7 @@ pub spec fn lists_shortfalls(site: Site, timetable: [List<Run>], shortfalls: [Sh
 
 pub spec fn describes(shortfall: Shortfall, zone: Zone, runs: [Run]) -> Bool {
   shortfall.zone == zone.name
+    and shortfall.priority == zone.priority
     and shortfall.missing_minutes > 0
     and shortfall.missing_minutes == zone.needs.total - rules.watered(runs)
 }
@@ -135,6 +140,10 @@ pub spec fn describes(shortfall: Shortfall, zone: Zone, runs: [Run]) -> Bool {
 pub spec fn adds_up(site: Site, timetable: [List<Run>], shortfalls: [Shortfall]) -> Bool {
   timetable.sum(runs => rules.watered(runs)) + shortfalls.sum(short => short.missing_minutes)
     == site.zones.sum(zone => zone.needs.total)
+}
+
+pub spec fn is_by_priority(shortfalls: [Shortfall]) -> Bool {
+  every at in 1..shortfalls.size { shortfalls[at - 1].priority <= shortfalls[at].priority }
 }
 
 fn find_shortfalls(site: Site, timetable: [List<Run>]) -> List<Shortfall> {
@@ -146,6 +155,7 @@ fn find_shortfalls(site: Site, timetable: [List<Run>]) -> List<Shortfall> {
   claim never panics
   claim lists_shortfalls(site, timetable, result)
   claim adds_up(site, timetable, result)
+  claim is_by_priority(result)
 
   var shortfalls = List<Shortfall>()
   for at, zone in site.zones {
@@ -155,9 +165,10 @@ fn find_shortfalls(site: Site, timetable: [List<Run>]) -> List<Shortfall> {
 
     missing_minutes = zone.needs.total - rules.minutes_watered(timetable[at])
     if missing_minutes > 0 {
-      shortfalls.push(Shortfall { zone: zone.name, missing_minutes })
+      shortfalls.push(Shortfall { zone: zone.name, missing_minutes, priority: zone.priority })
     }
   }
 
+  shortfalls.sort_by(short => short.priority)
   shortfalls
 }

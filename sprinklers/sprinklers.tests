@@ -1,4 +1,6 @@
-import ./samples { FreeSketch, Sketch, contested_night, needs, on_one_pipe, packed_site }
+import ./samples {
+  FreeSketch, Sketch, contested_night, needs, on_one_pipe, packed_site, with_priorities,
+}
 
 fn times(night: Plan) -> List<Text> {
   night.timetable.map(runs => runs.map(run => "{run.start}-{run.end}").join(" "))
@@ -13,6 +15,12 @@ test "a zone is left short before its soak is shortened or its runs are stretche
   night = plan(on_one_pipe(10, [needs(10, 25, 10, 20)]), 64)
   expect times(night) == ["0-10 30-40 60-64"]
   expect night.shortfalls == [Shortfall { zone: "zone 0", missing_minutes: 1 }]
+}
+
+test "the most important zones left short are listed first, and otherwise in the site's order" {
+  site = on_one_pipe(10, List.filled(5, needs(1, 20, 20, 0)))
+  expect plan(with_priorities(site, [9, 2, 5, 2, 1]), 10).shortfalls.map(short => short.zone)
+    == ["zone 4", "zone 1", "zone 3", "zone 2", "zone 0"]
 }
 
 test "zones overlap where the pipes allow, and otherwise use each other's pauses" {
@@ -66,6 +74,7 @@ test "a site may have any numbers at all" (sketch: FreeSketch, window: Window) {
 test "zones may compete at any scale, for up to a whole day" (seed: Int) {
   (site, window) = contested_night(seed)
   expect_sound_plan(site, window, attempts: 3)
+  expect_sound_plan(with_priorities(site, [2, 3, 1]), window, attempts: 3)
 }
 
 fn expect_sound_plan(site: Site, window: Window, attempts: Attempts) {
@@ -248,9 +257,10 @@ fn fully_watered(sites: [Site], window: Window, attempts: Attempts) -> (Int, Int
 
 // The figures were recorded before zones had priorities. Most of these nights take several
 // attempts.
-test "a night that was fully watered keeps its timetable" {
+test "a night that was fully watered keeps its timetable, whatever its priorities" {
   set_time_limit(120s)
 
-  sites = List.filled_by(30, seed => packed_site(seed, 12, 50, 240))
+  priorities: List<Priority> = each([5], [9, 1], [3, 1, 4, 1, 5, 9, 2, 6])
+  sites = List.filled_by(30, seed => with_priorities(packed_site(seed, 12, 50, 240), priorities))
   expect fully_watered(sites, 240, default_attempts) == (753772341, 28)
 }

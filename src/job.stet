@@ -1,7 +1,7 @@
 // Reads a job file, which is JSON, into a site and a window.
 
 import json { Json }
-import sprinklers { Flow, Minutes, Site, Watering, Window }
+import sprinklers { Flow, Minutes, Priority, Site, Watering, Window }
 import time
 import unicode
 
@@ -47,6 +47,7 @@ data ZoneEntry {
   total: Minutes,
   longest_run: RunMinutes,
   soak: Minutes,
+  priority: Priority = sprinklers.default_priority,
 }
 
 JobFile is Json
@@ -63,7 +64,7 @@ pub fn read(source: [u8]) -> Job {
       soak: zone.soak,
     }
 
-    site.add_zone(zone.name, zone.pipe, needs)
+    site.add_zone(zone.name, zone.pipe, needs, zone.priority)
   }
 
   start = minute_of_day(file.window.start)

@@ -24,6 +24,21 @@ test "each number goes to its own field" {
     == [Watering { flow: 2.5, total: 30, longest_run: 10, soak: 20 }]
 }
 
+fn lawn_with_priority(priority: Str) -> Text { lawn.replace("}", ", \"priority\": {priority}}") }
+
+test "a zone's priority is from 1 to 9, and is 5 if it's left out" {
+  expect read(file()).site.zones[0].priority == 5
+  priority = each(1..=9)
+  expect read(file(zones: [lawn_with_priority("{priority}")])).site.zones[0].priority == priority
+}
+
+test "any other priority is refused, and the message names the field" {
+  expect refusal(file(zones: [lawn_with_priority(each("0", "10", "-1"))]))
+    == `"zones[0].priority": must be 1 to 9`
+  expect refusal(file(zones: [lawn_with_priority(each("1.5", "1e30", "null", `"1"`))]))
+    .starts_with(`"zones[0].priority": `)
+}
+
 test "a window may cross midnight, or not" {
   job = read(file())
   expect job.window == 450
