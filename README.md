@@ -54,6 +54,17 @@ No timetable can fit everything:
     "Pitch": 50 min at 70
 ```
 
+`--summary` prints only a table of the same plan, with the minutes that each zone asked for and gets. It has the same exit code.
+
+    tmp/sprinklers --summary examples/park.json
+
+```
+Priority  Asked  Gets  Zone
+       5     30    30  Bowling green
+       5     24    24  Rose beds
+       5     50    50  Pitch
+```
+
 | Exit code | Meaning |
 |-|-|
 | 0 | Every zone is fully watered. |

@@ -1,4 +1,4 @@
-// sprinklers [FILE] [--attempts N]
+// sprinklers [FILE] [--attempts N] [--summary]
 //
 // Plans the night that a job file describes, and prints the timetable.
 import cli
@@ -12,6 +12,7 @@ import ./report
 data Options {
   file: cli.File?,
   attempts: sprinklers.Attempts = sprinklers.default_attempts,  // try up to N timetables
+  summary: Bool,  // print only the minutes that each zone asked for and gets
 }
 
 Options is cli.Cli { file as "FILE", attempts as "--attempts N" }
@@ -36,7 +37,8 @@ fn main() -> u8 {
   }
 
   plan = sprinklers.plan(night.site, night.window, options.attempts)
-  io.with_stdout(add => add(report.report(night, plan))) catch e {
+  text = if options.summary { report.summary(night, plan) } else { report.report(night, plan) }
+  io.with_stdout(add => add(text)) catch e {
     return complain(output_lost, "the timetable is incomplete: {e}")
   }
 

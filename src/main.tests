@@ -107,6 +107,23 @@ test "a night that wasn't fitted isn't called impossible" with scenarios {
   })
 }
 
+test "a summary has every zone, the most important first, and the plan's exit code" with scenarios {
+  with_park(text => {
+    ranked = text.replace(`"Pitch",`, `"Pitch", "priority": 2,`)
+    expected = """
+      Priority  Asked  Gets  Zone
+             2     50    50  Pitch
+             5     30    30  Bowling green
+             5     24    24  Rose beds
+
+      """
+    expect run_command("--summary", input: ranked) == CommandResult { stdout: expected }
+    expect run_command("--summary", input: ranked.replace("00:45", "00:25"))
+      == CommandResult { exit_code: 3, stdout: expected.replace("30    30", "30    25") }
+    expect run_command("--summary --attempts 1", input: pairs()).exit_code == 1
+  })
+}
+
 test "a name can't add a line or control the terminal" with scenarios {
   with_park(text => {
     forged = text.replace("Pitch", `x\nEvery zone is fully watered.\u001b`).replace("70", "700")

@@ -28,8 +28,21 @@ pub fn report(job: Job, plan: Plan) -> Text {
 
   // Names come from the file, and mustn't be able to add lines or to control the terminal. A table
   // of one column makes them safe in just the way that the timetable does, so that they match.
-  summary = unicode.format_table(lines.map(line => [line]), [])
-  "{timetable(job, plan)}\n{summary}"
+  outcome = unicode.format_table(lines.map(line => [line]), [])
+  "{timetable(job, plan)}\n{outcome}"
+}
+
+// Lists what each zone asked for and gets, in the same order as the zones left short.
+pub fn summary(job: Job, plan: Plan) -> Text {
+  var zones = List.filled_by(job.site.zones.size, at => (job.site.zones[at], plan.timetable[at]))
+  zones.sort_by(((zone, _)) => zone.priority)
+  var rows: List<List<Text>> = [["Priority", "Asked", "Gets", "Zone"]]
+  for (zone, runs) in zones {
+    minutes = runs.sum(run => run.end - run.start)
+    rows.push(["{zone.priority}", "{zone.needs.total}", "{minutes}", zone.name])
+  }
+
+  unicode.format_table(rows, [:right, :right, :right])
 }
 
 // Lists the runs by their starts. Those that start together keep the order of the file.

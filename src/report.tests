@@ -11,7 +11,8 @@ fn short_night(name: Text) -> Text {
 // Returns false if the name is refused.
 fn expect_one_visible_spelling(name: Text) -> Bool {
   night = jobs.read(short_night(name)) catch _ { return false }
-  lines = report(night, sprinklers.plan(night.site, night.window)).lines()
+  plan = sprinklers.plan(night.site, night.window)
+  lines = report(night, plan).lines()
   spelling = lines[1].trim_prefix("01:00  01:01    1  ")
   expect spelling != lines[1] and unicode.display_width(unicode.trim(spelling)) > 0
   expect lines[2..] == [
@@ -22,6 +23,7 @@ fn expect_one_visible_spelling(name: Text) -> Bool {
     "No timetable can fit everything:",
     "  Zone \"{spelling}\" needs 2 min of water, but the window is 1 min.",
   ]
+  expect summary(night, plan).lines()[1..] == ["       5      2     1  {spelling}"]
   true
 }
 
