@@ -13,9 +13,16 @@ part proofs/dispatch
 
 type Progress { left: Int, runs: List<Run> = [] }
 
+// How a zone is favored in one attempt. With a boost, it's treated as if it had that many fewer
+// minutes to spare. In the minutes of its `kept` runs, it's offered water before any other zone.
+pub data Aim { boost: Boost = 0, kept: List<Run> = [] }
+
+// The limit only keeps the arithmetic from overflowing.
+pub type Boost = Int where 0 <= it <= 1_000_000
+
 // The order in which zones are offered water. A run is only cut short for a zone that has run out
 // of time, since every cut costs a soak pause.
-type Urgency = must_continue | must_start | running | waiting
+type Urgency = kept | must_continue | must_start | running | waiting
 
 type Request { zone: Size, urgency: Urgency, slack: Int }
 
@@ -51,14 +58,8 @@ pub spec fn is_too_large(site: Site, zone: Zone) -> Bool {
   }
 }
 
-// The limit only keeps the arithmetic from overflowing.
-pub spec fn are_boosts(site: Site, boosts: [Int]) -> Bool {
-  boosts.size == site.zones.size and every boost in boosts { 0 <= boost <= 1_000_000 }
-}
-
-// A zone with a boost is treated as if it had that many fewer minutes to spare.
-pub fn dispatch(site: Site, window: Window, goals: [Int], boosts: [Int]) -> List<List<Run>> {
-  proved require are_goals(site, window, goals) and are_boosts(site, boosts)
+pub fn dispatch(site: Site, window: Window, goals: [Int], aims: [Aim]) -> List<List<Run>> {
+  proved require are_goals(site, window, goals) and aims.size == site.zones.size
   claim never panics
   claim is_safe(site, window, result)
   claim withholds_nothing(site, window, result)
@@ -71,7 +72,7 @@ pub fn dispatch(site: Site, window: Window, goals: [Int], boosts: [Int]) -> List
     invariant withholds_nothing(site, minute, timetable_of(progress))
 
     spec before = progress
-    is_on = grant(site, layout, requests_at(site, window, minute, progress, boosts))
+    is_on = grant(site, layout, requests_at(site, window, minute, progress, aims))
     water_zones(edit progress, is_on, minute)
     proof stays_on_course(site, minute, goals, before, progress, is_on)
     proof still_withholds_nothing(site, window, minute, goals, before, progress, is_on)
@@ -86,9 +87,9 @@ fn requests_at(
   window: Window,
   minute: Int,
   progress: [Progress],
-  boosts: [Int],
+  aims: [Aim],
 ) -> List<Request> {
-  proved require progress.size == site.zones.size
+  proved require progress.size == site.zones.size and aims.size == site.zones.size
   claim are_distinct(site, result)
   claim every at, zone in site.zones {
     if progress[at].may_run(zone.needs, minute) {
@@ -104,13 +105,18 @@ fn requests_at(
   for at, zone in site.zones {
     invariant every request in requests { request.zone < at }
 
-    urgency = progress[at].urgency(zone.needs, minute, window) else continue
+    var urgency = progress[at].urgency(zone.needs, minute, window) else continue
+    if aims[at].keeps(minute) { urgency = :kept }
     slack = window - minute - zone.needs.span_of(progress[at].left)
-    requests.push(Request { zone: at, urgency, slack: slack - boosts[at] })
+    requests.push(Request { zone: at, urgency, slack: slack - aims[at].boost })
   }
 
   requests.sort_by(request => (Int(request.urgency), request.slack))
   requests
+}
+
+fn Aim.keeps(self, minute: Int) -> Bool {
+  @kept.get(@kept.partition_point(run => run.end <= minute)) is some(run) and run.start <= minute
 }
 
 // Grants each request in turn if its pipes still have room, and returns which zones are on.

@@ -1,7 +1,9 @@
 // Tries the night several times, and favors the zones that the earlier tries left short.
 
 import random
-import ./dispatch
+import ./diagnosis
+import ./dispatch { Aim }
+import ./reasons { Reason }
 import ./rules { Run, Window }
 import ./site { Site }
 
@@ -11,25 +13,63 @@ pub type Attempts = Int where it >= 1
 const boost_when_short = 20
 const jitter = 20
 
+// The nearest that the planner came to watering everything. `reasons` haven't been checked yet.
+pub data Fit { timetable: List<List<Run>>, reasons: List<Reason> }
+
+// Tries to water every zone in full. Priorities play no part in this, so they can't change the
+// timetable of a night that fits.
+pub fn fit(site: Site, window: Window, attempts: Attempts) -> Fit {
+  claim never panics
+  claim terminates
+  claim rules.is_safe(site, window, result.timetable)
+  claim rules.withholds_nothing(site, window, result.timetable)
+
+  // On a long mainline, looking for reasons takes far longer than an attempt does.
+  first_attempt = best_timetable(site, window, attempts: 1)
+  if gives(first_attempt, site.zones.map(zone => zone.needs.total)) {
+    return Fit { timetable: first_attempt, reasons: [] }
+  }
+
+  found = diagnosis.find_reasons(site, window)
+  Fit { timetable: best_timetable(site, window, useful_attempts(attempts, found)), reasons: found }
+}
+
+// With a pipe that's known to be overcrowded, no attempt can end the search, and more of them only
+// trim the shortfall. A zone that's impossible by itself only aims for what it could get alone, so
+// an attempt may still meet every goal.
+fn useful_attempts(attempts: Attempts, found: [Reason]) -> Attempts {
+  is_overcrowded = found.any(reason => reason is :too_much_water(_) | :too_many_turns(_, _))
+  if is_overcrowded { attempts.ceil_div(10) } else { attempts }
+}
+
+// Whether each zone gets at least that many minutes.
+pub fn gives(timetable: [List<Run>], minutes: [Int]) -> Bool {
+  for at, runs in timetable {
+    if rules.minutes_watered(runs) < minutes[at] { return false }
+  }
+
+  true
+}
+
 // Returns the timetable that misses the fewest minutes.
-pub fn best_timetable(site: Site, window: Window, attempts: Attempts) -> List<List<Run>> {
+fn best_timetable(site: Site, window: Window, attempts: Attempts) -> List<List<Run>> {
   claim never panics
   claim terminates
   claim rules.is_safe(site, window, result)
   claim rules.withholds_nothing(site, window, result)
 
   goals = dispatch.goals(site, window)
-  var boosts = List.filled(site.zones.size, 0), rng = random.new(1)
+  var aims = List.filled(site.zones.size, Aim {}), rng = random.new(1)
   var best = List<List<Run>>(), fewest_missing = Int.max_value()
   for attempt in 0..attempts {
-    invariant dispatch.are_boosts(site, boosts)
+    invariant aims.size == site.zones.size
     invariant if attempt == 0 {
       fewest_missing == Int.max_value()
     } else {
       rules.is_safe(site, window, best) and rules.withholds_nothing(site, window, best)
     }
 
-    timetable = dispatch.dispatch(site, window, goals, boosts)
+    timetable = dispatch.dispatch(site, window, goals, aims)
     missing = List.filled_by(goals.size, at => goals[at] - rules.minutes_watered(timetable[at]))
     prove every minutes in missing { 0 <= minutes <= window }
     if missing.sum() < fewest_missing { (best, fewest_missing) = (timetable, missing.sum()) }
@@ -37,10 +77,8 @@ pub fn best_timetable(site: Site, window: Window, attempts: Attempts) -> List<Li
 
     // Old boosts fade, and the jitter keeps the search from going round the same few orders.
     for at, minutes in missing {
-      invariant dispatch.are_boosts(site, boosts)
-
-      boosts[at] = boosts[at] * 9 / 10 + rng.below(jitter)
-      if minutes > 0 { boosts[at] += minutes + boost_when_short }
+      aims[at].boost = aims[at].boost * 9 / 10 + rng.below(jitter)
+      if minutes > 0 { aims[at].boost += minutes + boost_when_short }
     }
   }
 

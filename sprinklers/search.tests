@@ -1,3 +1,4 @@
+import ./reasons { Crowd }
 import ./samples { Sketch, needs, on_one_pipe, packed_site }
 
 fn missing_minutes(site: Site, window: Window, attempts: Attempts) -> Int {
@@ -51,4 +52,11 @@ test "the best attempt is kept, even if none fits" {
 
   expect missing_minutes(site, 20, 1) > 2
   expect missing_minutes(site, 20, 200) == 2
+}
+
+test "only an overcrowded pipe cuts the search short" {
+  crowd = Crowd { pipe: 0, zones: [0, 1], deadline: 10 }
+  expect useful_attempts(200, [:night_too_short(0), :pipe_too_small(1, 0)]) == 200
+  expect useful_attempts(200, [:too_much_water(crowd)]) == 20
+  expect useful_attempts(1, [:too_many_turns(crowd, 1)]) == 1
 }

@@ -146,6 +146,17 @@ pub fn Site.add_zone(
   @zone_names.add(name)
 }
 
+// Returns the site as it would be with just the zones that are more important than this.
+pub fn Site.above(self, priority: Priority) -> Site {
+  claim result.pipes == @pipes and result.zones == @zones.filter(zone => zone.priority < priority)
+
+  zones = @zones.filter(zone => zone.priority < priority)
+  Site { ..self, zones, zone_names: Set.of(zones.map(zone => zone.name)) }
+}
+
+// Returns the priority of the least important zones, or none if there are no zones.
+pub fn Site.last_priority(self) -> Priority? { @zones.map(zone => zone.priority).max() }
+
 // Returns the positions of the pipes that a zone's water comes through, ending with the supply.
 pub fn Site.route(self, zone: Zone) -> List<Size> {
   require zone.pipe < @pipes.size

@@ -2,7 +2,7 @@
 
 pub module
 
-import ./diagnosis
+import ./priorities
 import ./reasons
 import ./rules
 import ./search
@@ -61,14 +61,13 @@ pub fn plan(site: Site, window: Window, attempts: Attempts = default_attempts) -
       and every reason in found { reasons.holds(site, window, reason) }
   }
 
-  // On a long mainline, looking for reasons takes far longer than an attempt does.
-  first_attempt = search.best_timetable(site, window, attempts: 1)
-  if find_shortfalls(site, first_attempt).is_empty() {
-    return Plan { timetable: first_attempt, shortfalls: [], verdict: :complete }
+  fit = search.fit(site, window, attempts)
+  if find_shortfalls(site, fit.timetable).is_empty() {
+    return Plan { timetable: fit.timetable, shortfalls: [], verdict: :complete }
   }
 
-  found = confirmed_reasons(site, window)
-  timetable = search.best_timetable(site, window, useful_attempts(attempts, found))
+  found = confirmed_reasons(site, window, fit.reasons)
+  timetable = priorities.serve_in_turn(site, window, attempts, fit.timetable)
   shortfalls = find_shortfalls(site, timetable)
   verdict: Verdict = if shortfalls.is_empty() {
     :complete
@@ -81,19 +80,10 @@ pub fn plan(site: Site, window: Window, attempts: Attempts = default_attempts) -
   Plan { timetable, shortfalls, verdict }
 }
 
-// With a pipe that's known to be overcrowded, no attempt can end the search, and more of them only
-// trim the shortfall. A zone that's impossible by itself only aims for what it could get alone, so
-// an attempt may still meet every goal.
-fn useful_attempts(attempts: Attempts, found: [Reason]) -> Attempts {
-  is_overcrowded = found.any(reason => reason is :too_much_water(_) | :too_many_turns(_, _))
-  if is_overcrowded { attempts.ceil_div(10) } else { attempts }
-}
-
-fn confirmed_reasons(site: Site, window: Window) -> List<Reason> {
+fn confirmed_reasons(site: Site, window: Window, take found: List<Reason>) -> List<Reason> {
   claim every reason in result { reasons.holds(site, window, reason) }
   claim if result.size > 0 { reasons.is_impossible(site, window) }
 
-  found = diagnosis.find_reasons(site, window)
   for at, reason in found {
     invariant if at > 0 { reasons.is_impossible(site, window) }
 

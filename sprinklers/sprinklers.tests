@@ -1,3 +1,4 @@
+import ./diagnosis
 import ./samples {
   FreeSketch, Sketch, contested_night, needs, on_one_pipe, packed_site, with_priorities,
 }
@@ -233,13 +234,6 @@ test "a zone that's impossible by itself isn't held against its pipes" {
     == :impossible([:night_too_short(1)])
   expect plan(on_one_pipe(10, [fitting, needs(11, 30, 30, 0)]), 30).verdict
     == :impossible([:pipe_too_small(1, 0)])
-}
-
-test "only an overcrowded pipe cuts the search short" {
-  crowd = Crowd { pipe: 0, zones: [0, 1], deadline: 10 }
-  expect useful_attempts(200, [:night_too_short(0), :pipe_too_small(1, 0)]) == 200
-  expect useful_attempts(200, [:too_much_water(crowd)]) == 20
-  expect useful_attempts(1, [:too_many_turns(crowd, 1)]) == 1
 }
 
 // Returns a checksum of the timetables of those nights that are fully watered, and their number.

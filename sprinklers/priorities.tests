@@ -1,0 +1,66 @@
+import ./samples {
+  Sketch, contested_night, minutes_by_zone, needs, on_one_pipe, packed_site, pipes_of,
+  with_priorities,
+}
+import ./sprinklers { plan }
+
+fn minutes(site: Site, window: Window, attempts: Attempts = 200) -> List<Int> {
+  minutes_by_zone(plan(site, window, attempts).timetable)
+}
+
+test "a more important zone is served first, even if that waters fewer minutes in all" {
+  site = on_one_pipe(10, [needs(5, 30, 30, 0), needs(5, 30, 30, 0), needs(10, 30, 30, 0)])
+  expect minutes(with_priorities(site, [2, 2, 1]), 30) == [0, 0, 30]
+  expect minutes(with_priorities(site, [1, 1, 2]), 30) == [30, 30, 0]
+}
+
+test "a less important zone gets the water that the others can't use" {
+  site = on_one_pipe(10, [needs(10, 30, 30, 0), needs(10, 30, 10, 10)])
+  expect minutes(with_priorities(site, [9, 1]), 30) == [10, 20]
+}
+
+test "a more important zone may run later, to make room for another" {
+  site = on_one_pipe(10, [needs(10, 30, 30, 0), needs(10, 10, 10, 10), needs(10, 20, 10, 10)])
+  expect minutes(with_priorities(site, [3, 1, 2]), 30) == [0, 10, 20]
+}
+
+// Plans the job again with each number of priorities left out, as a caller would.
+fn expect_no_zone_loses(site: Site, window: Window, attempts: Attempts) {
+  with_all = minutes(site, window, attempts)
+  for last in Set.of(site.zones.map(zone => zone.priority)) {
+    var smaller = pipes_of(site), positions = List<Size>()
+    for at, zone in site.zones {
+      if zone.priority > last { continue }
+      smaller.add_zone(zone.name, site.pipes[zone.pipe].name, zone.needs, zone.priority)
+      positions.push(at)
+    }
+
+    for at, without in minutes(smaller, window, attempts) {
+      expect with_all[positions[at]] >= without
+    }
+  }
+}
+
+type ShortWindow = Int where 1 <= it <= 90
+type FewAttempts = Int where 1 <= it <= 50
+
+test "no zone loses a minute to less important ones" (
+  sketch: Sketch,
+  window: ShortWindow,
+  attempts: FewAttempts,
+) {
+  expect_no_zone_loses(sketch.site(), window, attempts)
+}
+
+test "no zone loses a minute to less important ones, on a night of any length" (seed: Int) {
+  (site, window) = contested_night(seed)
+  expect_no_zone_loses(with_priorities(site, [2, 3, 1, 2]), window, attempts: 4)
+}
+
+test "zones that only just fit by themselves lose nothing to one that asks for the whole night" {
+  set_time_limit(120s)
+
+  var site = with_priorities(packed_site(each(0..10), 12, 50, 240), [1, 2, 2])
+  site.add_zone("field", "pipe 0", needs(8, 240, 240, 0), priority: 3)
+  expect_no_zone_loses(site, 240, attempts: each(1, 200))
+}
