@@ -2,8 +2,8 @@
 // `plan` tests each with `reasons.holds`.
 
 import ./reasons { Crowd, Reason }
-import ./rules { Window }
-import ./site { Site, Zone }
+import ./rules { NightMinutes, Window }
+import ./site { FlowUnits, Site, Zone }
 
 // Returns the reasons about single zones, and then at most one about each pipe.
 pub fn find_reasons(site: Site, window: Window) -> List<Reason> {
@@ -97,9 +97,6 @@ fn pipe_reason(site: Site, window: Window, pipe: Size, zones: [Size]) -> Reason?
 
 // The minutes that a zone has to get by some deadline, and its flow in thousandths.
 type Demand { zone: Size, flow: FlowUnits, minutes: NightMinutes = 0 }
-
-type FlowUnits = Int where 0 <= it <= 1_000_000_000
-type NightMinutes = Int where 0 <= it <= rules.longest_window
 
 // The first `size` demands fit only `at_once` at a time, and so take at least `minutes`.
 type Queue { size: Size, at_once: Size, minutes: Int }

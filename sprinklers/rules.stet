@@ -8,6 +8,8 @@ pub const longest_window = 24 * 60
 // The length of the night, in minutes.
 pub type Window = Int where 1 <= it <= longest_window
 
+pub type NightMinutes = Int where 0 <= it <= longest_window
+
 // The zone turns on at `start` and off at `end`, in minutes from the start of the window. So one
 // run can take over a pipe at the very minute that another ends.
 pub data Run { start: Minutes, end: Minutes } where start < end

@@ -7,6 +7,9 @@ pub type Thousandths = Decimal(3)
 // just fill a pipe never overload it by a rounding error.
 pub type Flow = Thousandths where 0 <= it <= 1_000_000
 
+// A flow in thousandths.
+pub type FlowUnits = Int where 0 <= it <= 1_000_000_000
+
 pub type Minutes = Int where 0 <= it <= 1_000_000
 
 // 1 is the most important, and is served first when not everything fits.
