@@ -5,29 +5,34 @@
 import ./layout as layouts { Layout }
 import ./reasons
 import ./rules {
-  Run, Window, feeds, is_running, is_safe, respects_zone, watered, withholds_nothing,
+  NightMinutes, Run, Window, feeds, is_running, is_safe, respects_zone, watered, withholds_nothing,
 }
+import ./shares
 import ./site { Site, Watering, Zone }
 
 part proofs/dispatch
 
 type Progress { left: Int, runs: List<Run> = [] }
 
-// How a zone is favored in one attempt. With a boost, it's treated as if it had that many fewer
-// minutes to spare. In the minutes of its `kept` runs, it's offered water before any other zone.
-pub data Aim { boost: Boost = 0, kept: List<Run> = [] }
+// How a zone is favored in one attempt. Once it has had its `target`, it only gets water that's
+// left over. With a boost, it's treated as if it had that many fewer minutes to spare. In the
+// minutes of its `kept` runs, it's offered water before any other zone.
+pub data Aim { target: NightMinutes, boost: Boost = 0, kept: List<Run> = [] }
 
 // The limit only keeps the arithmetic from overflowing.
 pub type Boost = Int where 0 <= it <= 1_000_000
 
 // The order in which zones are offered water. A run is only cut short for a zone that has run out
 // of time, since every cut costs a soak pause.
-type Urgency = kept | must_continue | must_start | running | waiting
+type Urgency = kept | must_continue | must_start | running | waiting | past_target
 
-type Request { zone: Size, urgency: Urgency, slack: Int }
+type Readiness = may_continue | may_start
+
+// Of requests that are equally urgent, the one with the lowest rank goes first.
+type Request { zone: Size, urgency: Urgency, rank: Int }
 
 // Returns the minutes that each zone could get if it had the site to itself, up to its total.
-pub fn goals(site: Site, window: Window) -> List<Int> {
+pub fn goals(site: Site, window: Window) -> List<NightMinutes> {
   claim are_goals(site, window, result)
 
   layout = Layout.new(site)
@@ -41,7 +46,7 @@ pub fn goals(site: Site, window: Window) -> List<Int> {
   })
 }
 
-pub spec fn are_goals(site: Site, window: Window, goals: [Int]) -> Bool {
+pub spec fn are_goals(site: Site, window: Window, goals: [NightMinutes]) -> Bool {
   goals.size == site.zones.size
     and every at, zone in site.zones { goals[at] == goal_of(site, window, zone) }
 }
@@ -58,7 +63,7 @@ pub spec fn is_too_large(site: Site, zone: Zone) -> Bool {
   }
 }
 
-pub fn dispatch(site: Site, window: Window, goals: [Int], aims: [Aim]) -> List<List<Run>> {
+pub fn dispatch(site: Site, window: Window, goals: [NightMinutes], aims: [Aim]) -> List<List<Run>> {
   proved require are_goals(site, window, goals) and aims.size == site.zones.size
   claim never panics
   claim is_safe(site, window, result)
@@ -72,7 +77,7 @@ pub fn dispatch(site: Site, window: Window, goals: [Int], aims: [Aim]) -> List<L
     invariant withholds_nothing(site, minute, timetable_of(progress))
 
     spec before = progress
-    is_on = grant(site, layout, requests_at(site, window, minute, progress, aims))
+    is_on = grant(site, layout, requests_at(site, window, minute, goals, progress, aims))
     water_zones(edit progress, is_on, minute)
     proof stays_on_course(site, minute, goals, before, progress, is_on)
     proof still_withholds_nothing(site, window, minute, goals, before, progress, is_on)
@@ -86,6 +91,7 @@ fn requests_at(
   site: Site,
   window: Window,
   minute: Int,
+  goals: [NightMinutes],
   progress: [Progress],
   aims: [Aim],
 ) -> List<Request> {
@@ -105,14 +111,41 @@ fn requests_at(
   for at, zone in site.zones {
     invariant every request in requests { request.zone < at }
 
-    var urgency = progress[at].urgency(zone.needs, minute, window) else continue
-    if aims[at].keeps(minute) { urgency = :kept }
-    slack = window - minute - zone.needs.span_of(progress[at].left)
-    requests.push(Request { zone: at, urgency, slack: slack - aims[at].boost })
+    readiness = progress[at].readiness(zone.needs, minute) else continue
+    had = goals[at] - progress[at].left
+    (urgency, rank) = aims[at].place_in_line(zone, readiness, had, goals[at], minute, window)
+    requests.push(Request { zone: at, urgency, rank })
   }
 
-  requests.sort_by(request => (Int(request.urgency), request.slack))
+  requests.sort_by(request => (Int(request.urgency), request.rank))
   requests
+}
+
+// Returns a zone's urgency and rank, once it has `had` some minutes. Those with the least time to
+// spare rank first. Past their targets it's the most important, then those that are running, and
+// then those with the smallest shares.
+fn Aim.place_in_line(
+  self,
+  zone: Zone,
+  readiness: Readiness,
+  had: NightMinutes,
+  goal: NightMinutes,
+  minute: NightMinutes,
+  window: Window,
+) -> (Urgency, Int) {
+  if @keeps(minute) { return (:kept, 0) }
+  if had >= @target {
+    turn = zone.priority * 2 + Int(readiness)
+    return (:past_target, turn * shares.whole + shares.share(had, goal))
+  }
+
+  slack = window - minute - zone.needs.span_of(@target - had)
+  urgency: Urgency = match readiness {
+    :may_continue => if slack < zone.needs.pause() { :must_continue } else { :running }
+    :may_start => if slack <= 0 { :must_start } else { :waiting }
+  }
+
+  (urgency, slack - @boost)
 }
 
 fn Aim.keeps(self, minute: Int) -> Bool {
@@ -159,20 +192,16 @@ fn water_zones(edit progress: List<Progress>, is_on: [Bool], minute: Int) {
 }
 
 // Returns none if the zone is finished, is soaking, or has reached the end of its longest run.
-fn Progress.urgency(self, needs: Watering, minute: Int, window: Window) -> Urgency? {
+fn Progress.readiness(self, needs: Watering, minute: Int) -> Readiness? {
   claim (result is not none) == @may_run(needs, minute)
 
   if @left == 0 { return none }
-  slack = window - minute - needs.span_of(@left)
   if @runs.last() is some(run) {
-    if run.end == minute and run.end - run.start < needs.longest_run {
-      return if slack < needs.pause() { :must_continue } else { :running }
-    }
-
+    if run.end == minute and run.end - run.start < needs.longest_run { return :may_continue }
     if minute - run.end < needs.pause() { return none }
   }
 
-  if slack <= 0 { :must_start } else { :waiting }
+  :may_start
 }
 
 fn Progress.water(edit self, minute: Int) {

@@ -4,9 +4,10 @@
 // job. They're then added back, without taking a minute from the others. So whatever a zone would
 // get with the less important zones left out, it gets at least that with them in.
 
-import ./dispatch { Aim }
+import ./dispatch
 import ./rules { Run, Window }
 import ./search { Attempts }
+import ./sharing
 import ./site { Priority, Site }
 
 // A job that doesn't fit, the priority of its least important zones, and its nearest fit.
@@ -29,7 +30,7 @@ pub fn serve_in_turn(
 
   for job in reverse short_jobs {
     served = with_empty_rows(job.site, job.priority, timetable)
-    timetable = add_last_priority(job, window, served)
+    timetable = sharing.share_out(job.site, window, attempts, job.priority, served, job.nearest)
   }
 
   timetable
@@ -48,15 +49,4 @@ fn with_empty_rows(site: Site, priority: Priority, timetable: [List<Run>]) -> Li
   }
 
   rows
-}
-
-// The served zones get just the runs that they had. They're offered those minutes first, and in any
-// other minute when one of them could run, the rest leave it no room, or it would have run then.
-fn add_last_priority(job: ShortJob, window: Window, served: [List<Run>]) -> List<List<Run>> {
-  if search.gives(job.nearest, served.map(runs => rules.minutes_watered(runs))) {
-    return job.nearest
-  }
-
-  aims = served.map(runs => Aim { kept: runs })
-  dispatch.dispatch(job.site, window, dispatch.goals(job.site, window), aims)
 }

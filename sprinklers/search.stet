@@ -4,7 +4,7 @@ import random
 import ./diagnosis
 import ./dispatch { Aim }
 import ./reasons { Reason }
-import ./rules { Run, Window }
+import ./rules { NightMinutes, Run, Window }
 import ./site { Site }
 
 pub type Attempts = Int where it >= 1
@@ -31,15 +31,20 @@ pub fn fit(site: Site, window: Window, attempts: Attempts) -> Fit {
   }
 
   found = diagnosis.find_reasons(site, window)
-  Fit { timetable: best_timetable(site, window, useful_attempts(attempts, found)), reasons: found }
+  timetable = if is_overcrowded(found) {
+    first_attempt
+  } else {
+    best_timetable(site, window, attempts)
+  }
+
+  Fit { timetable, reasons: found }
 }
 
-// With a pipe that's known to be overcrowded, no attempt can end the search, and more of them only
-// trim the shortfall. A zone that's impossible by itself only aims for what it could get alone, so
-// an attempt may still meet every goal.
-fn useful_attempts(attempts: Attempts, found: [Reason]) -> Attempts {
-  is_overcrowded = found.any(reason => reason is :too_much_water(_) | :too_many_turns(_, _))
-  if is_overcrowded { attempts.ceil_div(10) } else { attempts }
+// With a pipe that's known to be overcrowded, no attempt can end the search. A zone that's
+// impossible by itself only aims for what it could get alone, so an attempt may still meet every
+// goal.
+fn is_overcrowded(found: [Reason]) -> Bool {
+  found.any(reason => reason is :too_much_water(_) | :too_many_turns(_, _))
 }
 
 // Whether each zone gets at least that many minutes.
@@ -59,7 +64,7 @@ fn best_timetable(site: Site, window: Window, attempts: Attempts) -> List<List<R
   claim rules.withholds_nothing(site, window, result)
 
   goals = dispatch.goals(site, window)
-  var aims = List.filled(site.zones.size, Aim {}), rng = random.new(1)
+  var aims = goals.map(target => Aim { target }), rng = random.new(1)
   var best = List<List<Run>>(), fewest_missing = Int.max_value()
   for attempt in 0..attempts {
     invariant aims.size == site.zones.size
@@ -75,12 +80,14 @@ fn best_timetable(site: Site, window: Window, attempts: Attempts) -> List<List<R
     if missing.sum() < fewest_missing { (best, fewest_missing) = (timetable, missing.sum()) }
     if fewest_missing == 0 { break }
 
-    // Old boosts fade, and the jitter keeps the search from going round the same few orders.
-    for at, minutes in missing {
-      aims[at].boost = aims[at].boost * 9 / 10 + rng.below(jitter)
-      if minutes > 0 { aims[at].boost += minutes + boost_when_short }
-    }
+    for at, minutes in missing { update_boost(edit aims[at], minutes, edit rng) }
   }
 
   best
+}
+
+// Old boosts fade, and the jitter keeps the search from going round the same few orders.
+pub fn update_boost(edit aim: Aim, missing: NightMinutes, edit rng: random.Rng) {
+  aim.boost = aim.boost * 9 / 10 + rng.below(jitter)
+  if missing > 0 { aim.boost += missing + boost_when_short }
 }

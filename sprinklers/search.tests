@@ -56,7 +56,7 @@ test "the best attempt is kept, even if none fits" {
 
 test "only an overcrowded pipe cuts the search short" {
   crowd = Crowd { pipe: 0, zones: [0, 1], deadline: 10 }
-  expect useful_attempts(200, [:night_too_short(0), :pipe_too_small(1, 0)]) == 200
-  expect useful_attempts(200, [:too_much_water(crowd)]) == 20
-  expect useful_attempts(1, [:too_many_turns(crowd, 1)]) == 1
+  expect not is_overcrowded([:night_too_short(0), :pipe_too_small(1, 0)])
+  expect is_overcrowded([:too_much_water(crowd)])
+  expect is_overcrowded([:too_many_turns(crowd, 1)])
 }

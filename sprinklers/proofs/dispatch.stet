@@ -4,7 +4,7 @@ part of dispatch
 spec fn timetable_of(progress: [Progress]) -> [List<Run>] { progress.map(zone => zone.runs) }
 
 // The timetable so far would be safe if the night ended at this minute.
-spec fn is_on_course(site: Site, minute: Int, goals: [Int], progress: [Progress]) -> Bool {
+spec fn is_on_course(site: Site, minute: Int, goals: [NightMinutes], progress: [Progress]) -> Bool {
   progress.size == goals.size
     and is_safe(site, minute, timetable_of(progress))
     and every at, zone in progress {
@@ -119,7 +119,7 @@ proof fn loads_after_minute(
 proof fn stays_on_course(
   site: Site,
   minute: Int,
-  goals: [Int],
+  goals: [NightMinutes],
   before: [Progress],
   after: [Progress],
   is_on: [Bool],
@@ -178,7 +178,7 @@ proof fn still_withholds_nothing(
   site: Site,
   window: Window,
   minute: Int,
-  goals: [Int],
+  goals: [NightMinutes],
   before: [Progress],
   after: [Progress],
   is_on: [Bool],

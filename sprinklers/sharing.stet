@@ -1,0 +1,100 @@
+// Adds the least important zones to a night, and shares their shortfall as fairly as it can. It
+// tries fair targets for them again and again, and keeps the fairest timetable.
+
+import random
+import ./budgets { Portion }
+import ./dispatch { Aim }
+import ./rules { NightMinutes, Run, Window }
+import ./search { Attempts }
+import ./shares
+import ./site { Priority, Site }
+
+// The zones of this priority are being added. `floors` has the minutes that the others already get.
+type Round {
+  site: Site,
+  window: Window,
+  priority: Priority,
+  goals: List<NightMinutes>,
+  floors: List<NightMinutes>,
+}
+
+type Outcome {
+  timetable: List<List<Run>>,
+  minutes: List<NightMinutes>,
+  standing: List<(Priority, Int)>,
+}
+
+// `served` has the runs of the zones that are more important than `priority`, and none of them gets
+// fewer minutes in the result. `nearest` is a timetable for the whole site that's worth comparing.
+pub fn share_out(
+  site: Site,
+  window: Window,
+  attempts: Attempts,
+  priority: Priority,
+  served: [List<Run>],
+  nearest: [List<Run>],
+) -> List<List<Run>> {
+  goals = dispatch.goals(site, window)
+  round = Round { site, window, priority, goals, floors: minutes_by_zone(served) }
+
+  // The served zones get just the runs that they had. They're offered those minutes first, and in
+  // any other minute when one of them could run, the rest leave it no room, or it would have run.
+  around_served = List.filled_by(goals.size, at => Aim { target: goals[at], kept: served[at] })
+  var best = round.attempt(around_served)
+  _ = round.keep_if_fairer(edit best, round.outcome_of(copy nearest))
+  round.improve(edit best, around_served, affordable(attempts, site))
+  best.timetable
+}
+
+// An attempt takes longer on a larger site, so one of over 400 zones gets fewer, down to a tenth.
+fn affordable(attempts: Attempts, site: Site) -> Attempts {
+  attempts.ceil_div(site.zones.size.ceil_div(400).clamp(1, 10))
+}
+
+fn Round.improve(self, edit best: Outcome, first_aims: [Aim], attempts: Int) {
+  var aims = copy first_aims, rng = random.new(1)
+  pipe_budgets = budgets.full_budgets(@site, @window)
+  for _ in 0..attempts {
+    targets = budgets.trimmed(pipe_budgets, @portions())
+    for at, edit aim in aims { aim.target = targets[at].minutes }
+    outcome = @attempt(aims)
+    for at, edit aim in aims {
+      search.update_boost(edit aim, max(aim.target - outcome.minutes[at], 0), edit rng)
+    }
+
+    _ = @keep_if_fairer(edit best, outcome)
+  }
+}
+
+// The zones that are being added start at their goals, and the others are settled at their floors.
+fn Round.portions(self) -> List<Portion> {
+  List.filled_by(@site.zones.size, at => {
+    is_settled = @site.zones[at].priority < @priority
+    Portion {
+      flow: @site.zones[at].needs.flow.units,
+      goal: @goals[at],
+      minutes: if is_settled { @floors[at] } else { @goals[at] },
+      is_settled,
+    }
+  })
+}
+
+fn Round.attempt(self, aims: [Aim]) -> Outcome {
+  @outcome_of(dispatch.dispatch(@site, @window, @goals, aims))
+}
+
+fn Round.outcome_of(self, take timetable: List<List<Run>>) -> Outcome {
+  minutes = minutes_by_zone(timetable)
+  Outcome { timetable, standing: shares.standing(@site, @goals, minutes), minutes }
+}
+
+// Returns whether the outcome was kept.
+fn Round.keep_if_fairer(self, edit best: Outcome, take outcome: Outcome) -> Bool {
+  is_fairer = outcome.standing > best.standing and search.gives(outcome.timetable, @floors)
+  if is_fairer { best = outcome }
+  is_fairer
+}
+
+fn minutes_by_zone(timetable: [List<Run>]) -> List<NightMinutes> {
+  timetable.map(runs => rules.minutes_watered(runs))
+}
