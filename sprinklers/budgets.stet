@@ -2,7 +2,8 @@
 // all that the pipe could carry in the night. Runs never pack that well, so each attempt at the
 // targets corrects it.
 
-import ./rules { NightMinutes, Window }
+import random
+import ./rules { NightMinutes, Run, Window }
 import ./shares
 import ./site { FlowUnits, Site }
 
@@ -35,13 +36,13 @@ pub fn full_budgets(site: Site, window: Window) -> List<Budget> {
 
 // Trims the largest shares until each pipe is within its budget. A branch comes before the pipe
 // that feeds it, so that the water which it can't carry is left for the other branches.
-pub fn trimmed(budgets: [Budget], take portions: List<Portion>) -> List<Portion> {
-  var result = portions
+pub fn trimmed(budgets: [Budget], portions: [Portion]) -> List<Portion> {
+  var targets = copy portions
   for budget in reverse budgets {
-    if budget.water_at(result, levels) > budget.water { budget.trim(edit result) }
+    if budget.water_at(targets, levels) > budget.water { budget.trim(edit targets) }
   }
 
-  result
+  targets
 }
 
 fn Budget.trim(self, edit portions: List<Portion>) {
@@ -78,4 +79,95 @@ fn Budget.water_at(self, portions: [Portion], level: Level) -> i128 {
 // Returns the zone's minutes if its share stopped growing once it reached the level.
 fn Portion.minutes_at(self, level: Level) -> NightMinutes {
   if @is_settled { @minutes } else { min(@minutes, (@goal * level).ceil_div(levels)) }
+}
+
+// Learns from an attempt at the targets, whose `timetable` gave each zone its `minutes`. A pipe
+// that held zones up loses the water that they missed. Any other gains a little, in case more would
+// fit.
+pub fn correct(
+  edit budgets: List<Budget>,
+  window: Window,
+  targets: [Portion],
+  timetable: [List<Run>],
+  minutes: [NightMinutes],
+  edit rng: random.Rng,
+) {
+  held_up_by = bottlenecks(budgets, window, targets, timetable, minutes)
+  for pipe, edit budget in budgets {
+    water = if budget.zones.any(at => held_up_by[at] == pipe) {
+      budget.zones.sum(at => {
+        i128(
+          targets[at].flow * if held_up_by[at] == pipe { minutes[at] } else { targets[at].minutes }
+        )
+      })
+    } else {
+      carried = budget.water_for(targets, minutes)
+      max(i128(budget.water + rng.between(0, budget.limit)), (carried + budget.water) / 2)
+    }
+
+    budget.set_water(water, window)
+  }
+}
+
+// Makes each budget at least enough for these minutes, which some timetable is known to give.
+pub fn allow_for(
+  edit budgets: List<Budget>,
+  window: Window,
+  portions: [Portion],
+  minutes: [NightMinutes],
+) {
+  for edit budget in budgets {
+    budget.set_water(max(i128(budget.water), budget.water_for(portions, minutes)), window)
+  }
+}
+
+fn Budget.water_for(self, portions: [Portion], minutes: [NightMinutes]) -> i128 {
+  @zones.sum(at => i128(portions[at].flow * minutes[at]))
+}
+
+// No budget is more than the pipe could carry if it were full all night.
+fn Budget.set_water(edit self, water: i128, window: Window) {
+  @water = Int(min(water, @limit * window))
+}
+
+// For each zone that missed its target, returns the pipe that was most often too full to let it on.
+fn bottlenecks(
+  budgets: [Budget],
+  window: Window,
+  targets: [Portion],
+  timetable: [List<Run>],
+  minutes: [NightMinutes],
+) -> List<Size?> {
+  var pipes = List<Size?>.filled(targets.size, none), most_often = List.filled(targets.size, 0)
+  for pipe, budget in budgets {
+    behind = budget.zones.filter(at => minutes[at] < targets[at].minutes)
+    if behind.is_empty() { continue }
+    spare = budget.spare_flow(window, targets, timetable)
+    for at in behind {
+      flow = i32(targets[at].flow)
+      while_on = timetable[at].sum(run => spare[run.start..run.end].count(room => room < flow))
+      while_off = spare.count(room => room < flow) - while_on
+      if while_off > most_often[at] { (pipes[at], most_often[at]) = (pipe, while_off) }
+    }
+  }
+
+  pipes
+}
+
+// Returns the flow that the pipe had to spare in each minute.
+fn Budget.spare_flow(
+  self,
+  window: Window,
+  portions: [Portion],
+  timetable: [List<Run>],
+) -> List<i32> {
+  var spare = List.filled(window, i32(@limit))
+  for at in @zones {
+    flow = i32(portions[at].flow)
+    for run in timetable[at] {
+      for edit room in spare[run.start..run.end] { room -= flow }
+    }
+  }
+
+  spare
 }

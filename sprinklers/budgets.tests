@@ -10,7 +10,7 @@ fn whole_portions(site: Site, window: Window) -> List<Portion> {
 }
 
 fn targets(site: Site, window: Window, portions: [Portion]) -> List<NightMinutes> {
-  trimmed(full_budgets(site, window), copy portions).map(portion => portion.minutes)
+  trimmed(full_budgets(site, window), portions).map(portion => portion.minutes)
 }
 
 fn in_turns(totals: [NightMinutes]) -> Site {
@@ -54,4 +54,18 @@ test "the targets keep every pipe within its budget" (sketch: Sketch, window: Wi
   }
 
   expect water.all(left => left >= 0)
+}
+
+test "a zone that misses its target is held up by the pipe that's full while it waits" {
+  // The lawn fills its own pipe for longer than the pitch keeps it off the supply.
+  var site = on_one_pipe(10, [needs(6, 10, 10, 0)])
+  site.add_pipe("lateral", from: "main", limit: 6)
+  site.add_zone("lawn", "lateral", needs(6, 30, 30, 0))
+  timetable: List<List<Run>> = [[Run { start: 0, end: 10 }], [Run { start: 10, end: 30 }]]
+  var budgets = full_budgets(site, 30), rng = random.new(1)
+  portions = whole_portions(site, 30)
+  expect bottlenecks(budgets, 30, portions, timetable, [10, 20]) == [none, 0]
+
+  correct(edit budgets, 30, portions, timetable, [10, 20], edit rng)
+  expect trimmed(budgets, portions).map(portion => portion.minutes) == [8, 22]
 }

@@ -42,6 +42,21 @@ pub fn pipes_of(site: Site) -> Site {
   bare
 }
 
+// Each hole has a green, a tee, three fairways and a rough. They don't all fit in 8 hours.
+pub fn golf_course() -> Site {
+  (green, tee) = (needs(60, 18, 6, 30), needs(30, 20, 8, 25))
+  (fairway, rough) = (needs(80, 30, 12, 30), needs(55, 30, 15, 30))
+  var site = Site.new("pump", 330)
+  for hole in 1..=18 {
+    site.add_pipe("hole {hole}", from: "pump", limit: 150)
+    for at, watering in [green, tee, fairway, fairway, fairway, rough] {
+      site.add_zone("zone {hole}.{at}", "hole {hole}", watering)
+    }
+  }
+
+  site
+}
+
 type SmallFlow = Int where 1 <= it <= 12
 type SmallMinutes = Int where 0 <= it <= 12
 data SketchedPipe { parent: u8, limit: SmallFlow }

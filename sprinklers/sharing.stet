@@ -9,6 +9,9 @@ import ./search { Attempts }
 import ./shares
 import ./site { Priority, Site }
 
+// The attempts in a row that may find nothing fairer before the smallest shares are settled.
+const patience = 20
+
 // The zones of this priority are being added. `floors` has the minutes that the others already get.
 type Round {
   site: Site,
@@ -51,19 +54,59 @@ fn affordable(attempts: Attempts, site: Site) -> Attempts {
   attempts.ceil_div(site.zones.size.ceil_div(400).clamp(1, 10))
 }
 
+// Raises the smallest shares until that stops working. It then settles those, and goes on to the
+// next smallest, whose zones may still be able to trade water among themselves.
 fn Round.improve(self, edit best: Outcome, first_aims: [Aim], attempts: Int) {
-  var aims = copy first_aims, rng = random.new(1)
-  pipe_budgets = budgets.full_budgets(@site, @window)
+  var aims = copy first_aims, rng = random.new(1), fruitless = 0
+  var portions = @portions(), pipe_budgets = budgets.full_budgets(@site, @window)
+  enough = portions.map(portion => portion.minutes)
   for _ in 0..attempts {
-    targets = budgets.trimmed(pipe_budgets, @portions())
+    if search.gives(best.timetable, enough) { return }
+
+    targets = budgets.trimmed(pipe_budgets, portions)
     for at, edit aim in aims { aim.target = targets[at].minutes }
     outcome = @attempt(aims)
     for at, edit aim in aims {
       search.update_boost(edit aim, max(aim.target - outcome.minutes[at], 0), edit rng)
     }
 
-    _ = @keep_if_fairer(edit best, outcome)
+    budgets.correct(
+      edit pipe_budgets,
+      @window,
+      targets,
+      outcome.timetable,
+      outcome.minutes,
+      edit rng,
+    )
+    fruitless = if @keep_if_fairer(edit best, outcome) { 0 } else { fruitless + 1 }
+    if fruitless < patience { continue }
+
+    fruitless = 0
+    if settle_smallest(edit portions, best.minutes) {
+      budgets.allow_for(edit pipe_budgets, @window, portions, best.minutes)
+    } else {
+      (portions, pipe_budgets) = (@portions(), budgets.full_budgets(@site, @window))
+    }
   }
+}
+
+// Settles the short zones with the smallest share at the minutes that they get. Returns false if
+// all the short zones were settled already.
+fn settle_smallest(edit portions: List<Portion>, minutes: [NightMinutes]) -> Bool {
+  open_shares = List.filled_by(portions.size, at => {
+    is_open = not portions[at].is_settled and minutes[at] < portions[at].goal
+    if is_open { shares.share(minutes[at], portions[at].goal) } else { shares.whole }
+  })
+
+  smallest = open_shares.min() else return false
+  if smallest == shares.whole { return false }
+  for at, edit portion in portions {
+    if open_shares[at] == smallest {
+      portion = Portion { ..portion, minutes: minutes[at], is_settled: true }
+    }
+  }
+
+  true
 }
 
 // The zones that are being added start at their goals, and the others are settled at their floors.
