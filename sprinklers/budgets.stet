@@ -81,7 +81,7 @@ fn Portion.minutes_at(self, level: Level) -> NightMinutes {
   if @is_settled { @minutes } else { min(@minutes, (@goal * level).ceil_div(levels)) }
 }
 
-// Learns from an attempt at the targets, whose `timetable` gave each zone its `minutes`. A pipe
+// Learns from an attempt at the targets, which gave this timetable. A pipe
 // that held zones up loses the water that they missed. Any other gains a little, in case more would
 // fit.
 pub fn correct(
@@ -89,9 +89,9 @@ pub fn correct(
   window: Window,
   targets: [Portion],
   timetable: [List<Run>],
-  minutes: [NightMinutes],
   edit rng: random.Rng,
 ) {
+  minutes = rules.minutes_by_zone(timetable)
   held_up_by = bottlenecks(budgets, window, targets, timetable, minutes)
   for pipe, edit budget in budgets {
     water = if budget.zones.any(at => held_up_by[at] == pipe) {

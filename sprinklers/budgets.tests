@@ -66,6 +66,6 @@ test "a zone that misses its target is held up by the pipe that's full while it 
   portions = whole_portions(site, 30)
   expect bottlenecks(budgets, 30, portions, timetable, [10, 20]) == [none, 0]
 
-  correct(edit budgets, 30, portions, timetable, [10, 20], edit rng)
+  correct(edit budgets, 30, portions, timetable, edit rng)
   expect trimmed(budgets, portions).map(portion => portion.minutes) == [8, 22]
 }

@@ -1,11 +1,10 @@
 import ./samples {
-  Sketch, contested_night, minutes_by_zone, needs, on_one_pipe, packed_site, pipes_of,
-  with_priorities,
+  Sketch, contested_night, needs, on_one_pipe, packed_site, pipes_of, with_priorities,
 }
 import ./sprinklers { plan }
 
-fn minutes(site: Site, window: Window, attempts: Attempts = 200) -> List<Int> {
-  minutes_by_zone(plan(site, window, attempts).timetable)
+fn minutes(site: Site, window: Window, attempts: Attempts = 200) -> List<rules.NightMinutes> {
+  rules.minutes_by_zone(plan(site, window, attempts).timetable)
 }
 
 test "a more important zone is served first, even if that waters fewer minutes in all" {

@@ -145,6 +145,10 @@ pub fn minutes_watered(runs: [Run]) -> Int {
   runs.sum(run => run.end - run.start)
 }
 
+pub fn minutes_by_zone(timetable: [List<Run>]) -> List<NightMinutes> {
+  timetable.map(runs => minutes_watered(runs))
+}
+
 // Returns the flow through each pipe, in thousandths.
 fn loads_at(site: Site, timetable: [List<Run>], minute: Int) -> List<Int> {
   require timetable.size == site.zones.size

@@ -1,7 +1,7 @@
 // Sites for the tests to share.
 
 import random
-import ./rules { Run, Window }
+import ./rules { Window }
 import ./site { Flow, Minutes, Priority, Site, Watering }
 
 pub fn needs(flow: Flow, total: Minutes, longest_run: Minutes, soak: Minutes) -> Watering {
@@ -13,10 +13,6 @@ pub fn on_one_pipe(limit: Flow, zones: [Watering]) -> Site {
   var site = Site.new("main", limit)
   for at, zone in zones { site.add_zone("zone {at}", pipe: "main", needs: zone) }
   site
-}
-
-pub fn minutes_by_zone(timetable: [List<Run>]) -> List<Int> {
-  timetable.map(runs => runs.sum(run => run.end - run.start))
 }
 
 // Returns the site with its zones' priorities replaced by these, which are repeated as needed.

@@ -4,7 +4,7 @@
 import random
 import ./budgets { Portion }
 import ./dispatch { Aim }
-import ./rules { NightMinutes, Run, Window }
+import ./rules { NightMinutes, Run, Window, minutes_by_zone }
 import ./search { Attempts }
 import ./shares
 import ./site { Priority, Site }
@@ -45,7 +45,13 @@ pub fn share_out(
   around_served = List.filled_by(goals.size, at => Aim { target: goals[at], kept: served[at] })
   var best = round.attempt(around_served)
   _ = round.keep_if_fairer(edit best, round.outcome_of(copy nearest))
-  round.improve(edit best, around_served, affordable(attempts, site))
+
+  // Moving the served zones' runs can make more room, but they may no longer all fit. So that gets
+  // just half of the attempts.
+  in_all = affordable(attempts, site)
+  moving = if served.all(runs => runs.is_empty()) { 0 } else { in_all / 2 }
+  round.improve(edit best, around_served, in_all - moving)
+  round.improve(edit best, goals.map(target => Aim { target }), moving)
   best.timetable
 }
 
@@ -70,14 +76,7 @@ fn Round.improve(self, edit best: Outcome, first_aims: [Aim], attempts: Int) {
       search.update_boost(edit aim, max(aim.target - outcome.minutes[at], 0), edit rng)
     }
 
-    budgets.correct(
-      edit pipe_budgets,
-      @window,
-      targets,
-      outcome.timetable,
-      outcome.minutes,
-      edit rng,
-    )
+    budgets.correct(edit pipe_budgets, @window, targets, outcome.timetable, edit rng)
     fruitless = if @keep_if_fairer(edit best, outcome) { 0 } else { fruitless + 1 }
     if fruitless < patience { continue }
 
@@ -136,8 +135,4 @@ fn Round.keep_if_fairer(self, edit best: Outcome, take outcome: Outcome) -> Bool
   is_fairer = outcome.standing > best.standing and search.gives(outcome.timetable, @floors)
   if is_fairer { best = outcome }
   is_fairer
-}
-
-fn minutes_by_zone(timetable: [List<Run>]) -> List<NightMinutes> {
-  timetable.map(runs => rules.minutes_watered(runs))
 }

@@ -35,6 +35,13 @@ test "zones that take turns share the time, though the pipe is never full" {
   expect minutes(with_priorities(on_one_pipe(100, zones), [9, 1, 1]), 30) == [30, 15, 15]
 }
 
+test "a more important zone's runs are moved, if that leaves more for the zones that are short" {
+  // The green would start first if it were alone, and the tee would then lose a whole run.
+  (green, tee) = (needs(10, 10, 10, 10), needs(10, 30, 10, 10))
+  site = with_priorities(on_one_pipe(10, [green, tee, needs(10, 1, 1, 0)]), [1, 2, 2])
+  expect minutes(site, 30) == [10, 19, 1]
+}
+
 test "small zones share the gap that large ones leave, at a larger share" {
   (large, small) = (needs(9, 60, 60, 60), needs(1, 40, 40, 60))
   expect minutes(on_one_pipe(10, [large, large, small, small]), 60) == [30, 30, 30, 30]
