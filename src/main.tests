@@ -149,3 +149,184 @@ test "bad input prints no timetable" with scenarios {
     expect run_command("park.json --attempts 0").exit_code == 2
   })
 }
+
+// Each zone lists its name, pipe, flow, total, longest run, soak and any priority.
+fn job_file(end: Str, supply: Int, zones: [Str], branches: [(Str, Int)] = []) -> Text {
+  var pipes: List<Text> = ["\{\"name\": \"main\", \"limit\": {supply}}"]
+  for (name, limit) in branches {
+    pipes.push("\{\"name\": \"{name}\", \"from\": \"main\", \"limit\": {limit}}")
+  }
+
+  fields = ["name", "pipe", "flow", "total", "longest_run", "soak", "priority"]
+  entries = zones.map(zone => {
+    var members = List<Text>()
+    for at, value in zone.split(',').list() {
+      members.push("\"{fields[at]}\": " + if at < 2 { "\"{value.trim()}\"" } else { "{value}" })
+    }
+
+    "\{{members.join(", ")}}"
+  })
+
+  "\{\"window\": \{\"start\": \"22:00\", \"end\": \"{end}\"}, "
+    + "\"pipes\": [{pipes.join(", ")}], \"zones\": [{entries.join(", ")}]}"
+}
+
+test "a night that fits ignores priorities" with scenarios {
+  with_park(_ => {
+    zones = ["Green, main, 10, 10, 10, 10, 1", "Rough, main, 10, 20, 10, 10, 9"]
+    input = job_file("22:30", 10, zones)
+    stdout = """
+      On     Off    Min  Zone
+      22:00  22:10   10  Rough
+      22:10  22:20   10  Green
+      22:20  22:30   10  Rough
+
+      Every zone is fully watered.
+
+      """
+    expect run_command("", input: input) == CommandResult { exit_code: 0, stdout }
+  })
+}
+
+test "a zone that's impossible by itself still comes first, and is listed first" with scenarios {
+  with_park(_ => {
+    zones = ["Rough, main, 10, 30, 30, 0, 9", "Green, main, 10, 30, 10, 10, 1"]
+    input = job_file("22:30", 10, zones)
+    stdout = """
+      On     Off    Min  Zone
+      22:00  22:10   10  Green
+      22:10  22:20   10  Rough
+      22:20  22:30   10  Green
+
+      Left short:
+        "Green" by 10 min
+        "Rough" by 20 min
+
+      No timetable can fit everything:
+        Zone "Green" needs 30 min of water and 2 pauses of 10 min, 50 min in all, but the window is 30 min.
+
+      """
+    expect run_command("", input: input) == CommandResult { exit_code: 3, stdout }
+  })
+}
+
+test "the more important zones make room for each other" with scenarios {
+  with_park(_ => {
+    zones = [
+      "Rough, main, 10, 30, 30, 0, 3",
+      "Green, main, 10, 10, 10, 10, 1",
+      "Tee, main, 10, 20, 10, 10, 2",
+    ]
+    input = job_file("22:30", 10, zones)
+    stdout = """
+      On     Off    Min  Zone
+      22:00  22:10   10  Tee
+      22:10  22:20   10  Green
+      22:20  22:30   10  Tee
+
+      Left short:
+        "Rough" by 30 min
+
+      No timetable can fit everything:
+        Pipe "main" carries at most 10, so this much water takes at least 60 min, but the window is 30 min.
+          "Rough": 30 min at 10
+          "Green": 10 min at 10
+          "Tee": 20 min at 10
+
+      """
+    expect run_command("", input: input) == CommandResult { exit_code: 3, stdout }
+  })
+}
+
+test "zones of one priority share their shortfall" with scenarios {
+  with_park(_ => {
+    zones = [
+      "Rough, main, 10, 10, 10, 60, 6",
+      "Fairway, main, 10, 60, 60, 60",
+      "Approach, main, 10, 20, 20, 60, 5",
+      "Tee, main, 10, 20, 20, 60, 4",
+    ]
+    input = job_file("23:00", 10, zones)
+    stdout = """
+      Priority  Asked  Gets  Zone
+             4     20    20  Tee
+             5     60    30  Fairway
+             5     20    10  Approach
+             6     10     0  Rough
+
+      """
+    expect run_command("--summary", input: input) == CommandResult { exit_code: 3, stdout }
+  })
+}
+
+test "a zone that asks too much doesn't take the whole night" with scenarios {
+  with_park(_ => {
+    zones = [
+      "Field, main, 10, 600, 600, 0",
+      "Lawn, main, 10, 60, 60, 0",
+      "Cannon, main, 11, 30, 30, 0",
+      "Beds, main, 10, 60, 60, 0",
+      "Spare, main, 10, 0, 10, 0",
+    ]
+    input = job_file("06:00", 10, zones)
+    stdout = """
+      Priority  Asked  Gets  Zone
+             5    600   384  Field
+             5     60    48  Lawn
+             5     30     0  Cannon
+             5     60    48  Beds
+             5      0     0  Spare
+
+      """
+    expect run_command("--summary", input: input) == CommandResult { exit_code: 3, stdout }
+  })
+}
+
+test "each branch has its own share" with scenarios {
+  with_park(_ => {
+    zones = [
+      "North pitch, north, 10, 60, 60, 60",
+      "North lawn, north, 10, 30, 30, 60",
+      "South pitch, south, 10, 40, 40, 60",
+      "South lawn, south, 10, 40, 40, 60",
+    ]
+    input = job_file("23:00", 20, zones, branches: [("north", 10), ("south", 10)])
+    stdout = """
+      Priority  Asked  Gets  Zone
+             5     60    40  North pitch
+             5     30    20  North lawn
+             5     40    30  South pitch
+             5     40    30  South lawn
+
+      """
+    expect run_command("--summary", input: input) == CommandResult { exit_code: 3, stdout }
+  })
+}
+
+test "a less important zone gets the water that the others can't use" with scenarios {
+  with_park(_ => {
+    zones = [
+      "Beds, main, 30, 30, 30, 60, 9",
+      "East green, main, 70, 30, 30, 60, 1",
+      "West green, main, 70, 30, 30, 60, 1",
+    ]
+    input = job_file("22:30", 100, zones)
+    stdout = """
+      Priority  Asked  Gets  Zone
+             1     30    15  East green
+             1     30    15  West green
+             9     30    30  Beds
+
+      """
+    expect run_command("--summary", input: input) == CommandResult { exit_code: 3, stdout }
+  })
+}
+
+test "a priority of 0 is bad input" with scenarios {
+  with_park(_ => {
+    zones = ["Green, main, 10, 10, 10, 10, 0"]
+    input = job_file("22:30", 10, zones)
+    stderr = "sprinklers: \"zones[0].priority\": must be 1 to 9\n"
+    expect run_command("", input: input) == CommandResult { exit_code: 2, stderr }
+  })
+}
