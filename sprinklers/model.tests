@@ -2,13 +2,18 @@
 // The search is written from the spec, and calls none of the planner's code.
 
 import random
-import ./samples { needs }
-import ./sprinklers { Flow, Site, plan }
+import ./samples { needs, with_priorities }
+import ./sprinklers { Flow, Priority, Site, plan }
 
 // `running` and `resting` count the minutes that the zone has been on, or still has to stay off.
 data Valve { left: Int, running: Int = 0, resting: Int = 0 }
 
 fn can_be_watered(site: Site, window: Int) -> Bool {
+  endings(site, window).any(state => state.all(valve => valve.left == 0))
+}
+
+// Returns every state that the zones could be in at the end of the night.
+fn endings(site: Site, window: Int) -> Set<List<Valve>> {
   choices = List
     .filled_by(1 << site.zones.size, bits => {
       List.filled_by(site.zones.size, zone => ((bits >> zone) & 1) == 1)
@@ -27,7 +32,7 @@ fn can_be_watered(site: Site, window: Int) -> Bool {
     states = next
   }
 
-  states.any(state => state.all(valve => valve.left == 0))
+  states
 }
 
 fn overloads(site: Site, open: [Bool]) -> Bool {
@@ -94,4 +99,54 @@ test "the verdict agrees with a search of every timetable, and is seldom undecid
   // The planner isn't exact. These are today's counts, which a change shouldn't make worse.
   expect complete >= 379 and missed_timetable <= 2
   expect impossible >= 208 and missed_reason <= 11
+}
+
+// Lists the shares of the most important zones first, and of those the smallest first.
+fn ranked_shares(site: Site, minutes: [Int], alone: [Int]) -> List<F64> {
+  var shares = List<(Priority, F64)>()
+  for at, zone in site.zones {
+    if alone[at] > 0 {
+      shares.push((zone.priority, F64(minutes[at]) / F64(alone[at])))
+    }
+  }
+
+  shares.sorted_by(share => share).map(((_, share)) => share)
+}
+
+// Returns the position of the first share that's smaller in the plan than in the fairest timetable.
+fn first_unfair_share(site: Site, window: Int) -> Int? {
+  outcomes = endings(site, window).map(state => {
+    List.filled_by(state.size, at => site.zones[at].needs.total - state[at].left)
+  })
+
+  alone = List.filled_by(site.zones.size, at => outcomes.map(minutes => minutes[at]).max() else 0)
+  planned = plan(site, window).timetable.map(runs => runs.sum(run => run.end - run.start))
+  shares = ranked_shares(site, planned, alone)
+  var first: Int? = none
+  for minutes in outcomes {
+    rival = ranked_shares(site, minutes, alone)
+    at = List.filled_by(shares.size, at => at).first_where(at => rival[at] != shares[at])
+      else continue
+    if rival[at] > shares[at] { first = min(first else at, at) }
+  }
+
+  first
+}
+
+test "a short night is usually shared as fairly as any timetable could share it" {
+  set_time_limit(120s)
+
+  var short = 0, fairest = 0, smallest_is_best = 0
+  for seed in 0..400 {
+    priorities: List<Priority> = if seed % 2 == 0 { [5] } else { [2, 1, 2, 3] }
+    (site, window) = (with_priorities(tiny_site(seed), priorities), 4 + seed % 5)
+    if can_be_watered(site, window) { continue }
+    unfair = first_unfair_share(site, window)
+    short += 1
+    if unfair is none { fairest += 1 }
+    if unfair != 0 { smallest_is_best += 1 }
+  }
+
+  // These are today's counts too.
+  expect short == 269 and fairest >= 262 and smallest_is_best >= 267
 }
