@@ -7,7 +7,6 @@ import ./reasons
 import ./rules {
   NightMinutes, Run, Window, feeds, is_running, is_safe, respects_zone, watered, withholds_nothing,
 }
-import ./shares
 import ./site { Site, Watering, Zone }
 
 part proofs/dispatch
@@ -19,8 +18,8 @@ type Progress { left: Int, runs: List<Run> = [] }
 // minutes of its `kept` runs, it's offered water before any other zone.
 pub data Aim { target: NightMinutes, boost: Boost = 0, kept: List<Run> = [] }
 
-// The limit only keeps the arithmetic from overflowing.
-pub type Boost = Int where 0 <= it <= 1_000_000
+// Boosts fade fast enough never to pass this.
+pub type Boost = Int where 0 <= it <= 15_000
 
 // The order in which zones are offered water. A run is only cut short for a zone that has run out
 // of time, since every cut costs a soak pause.
@@ -28,8 +27,7 @@ type Urgency = kept | must_continue | must_start | running | waiting | past_targ
 
 type Readiness = may_continue | may_start
 
-// Of requests that are equally urgent, the one with the lowest rank goes first.
-type Request { zone: Size, urgency: Urgency, rank: Int }
+type Request { zone: Size, place: Int }
 
 // Returns the minutes that each zone could get if it had the site to itself, up to its total.
 pub fn goals(site: Site, window: Window) -> List<NightMinutes> {
@@ -108,22 +106,23 @@ fn requests_at(
   }
 
   var requests = List<Request>()
+  requests.reserve(site.zones.size)
   for at, zone in site.zones {
     invariant every request in requests { request.zone < at }
 
     readiness = progress[at].readiness(zone.needs, minute) else continue
     had = goals[at] - progress[at].left
-    (urgency, rank) = aims[at].place_in_line(zone, readiness, had, goals[at], minute, window)
-    requests.push(Request { zone: at, urgency, rank })
+    place = aims[at].place_in_line(zone, readiness, had, goals[at], minute, window)
+    requests.push(Request { zone: at, place })
   }
 
-  requests.sort_by(request => (Int(request.urgency), request.rank))
+  requests.sort_by_int(request => request.place)
   requests
 }
 
-// Returns a zone's urgency and rank, once it has `had` some minutes. Those with the least time to
-// spare rank first. Past their targets it's the most important, then those that are running, and
-// then those with the smallest shares.
+// Returns a zone's place in line, once it has `had` some minutes. Of zones that are equally urgent,
+// those with the least time to spare go first. Past their targets it's the most important, then
+// those that are running, and then those with the smallest shares.
 fn Aim.place_in_line(
   self,
   zone: Zone,
@@ -132,11 +131,11 @@ fn Aim.place_in_line(
   goal: NightMinutes,
   minute: NightMinutes,
   window: Window,
-) -> (Urgency, Int) {
-  if @keeps(minute) { return (:kept, 0) }
+) -> Int {
+  if @keeps(minute) { return Urgency.kept.place(0) }
   if had >= @target {
     turn = zone.priority * 2 + Int(readiness)
-    return (:past_target, turn * shares.whole + shares.share(had, goal))
+    return Urgency.past_target.place(turn * 256 + had * 256 / goal)
   }
 
   slack = window - minute - zone.needs.span_of(@target - had)
@@ -145,8 +144,12 @@ fn Aim.place_in_line(
     :may_start => if slack <= 0 { :must_start } else { :waiting }
   }
 
-  (urgency, slack - @boost)
+  urgency.place(slack - @boost)
 }
+
+// One small number is much quicker to sort than a pair. No two ranks are as much as 2^15 apart,
+// since a target always fits the window.
+fn Urgency.place(self, rank: Int) -> Int { (Int(self) << 15) + rank }
 
 fn Aim.keeps(self, minute: Int) -> Bool {
   @kept.get(@kept.partition_point(run => run.end <= minute)) is some(run) and run.start <= minute
