@@ -28,7 +28,7 @@ Rules 1 to 7 hold for zones of every priority.
 - A zone that's impossible by itself is left out of the reasons about its pipes, and each pipe gets at most one reason. So mending the reasons given may bring up another.
 - In an explanation, the time that a pipe's zones take is rounded up to a whole minute.
 - On a short night the attempts are counted afresh for each priority: once to water everything down to that priority, and once to share it out. If a pipe is shown to be overcrowded, there's just one attempt to water everything.
-- For sharing, the attempts are divided by one for every 400 zones or part of that, up to 10, and rounded up.
+- A large job gets fewer attempts at sharing, down to a tenth: all of them up to 400 zones in a window of 500 minutes, a half up to twice that size, a third up to three times, and so on.
 - Names are compared exactly, so "Pitch" and "Pitch " are two zones. Two pipes can't share one, nor can two zones, and in a job file a name can't be blank or hold only characters that take no space.
 - When a name is printed, its control characters become � and its invisible direction marks are left out.
 - A job file is refused if it has an unknown field, a second pipe with no "from", or a window that ends when it starts.

@@ -48,16 +48,17 @@ pub fn share_out(
 
   // Moving the served zones' runs can make more room, but they may no longer all fit. So that gets
   // just half of the attempts.
-  in_all = affordable(attempts, site)
+  in_all = affordable(attempts, site, window)
   moving = if served.all(runs => runs.is_empty()) { 0 } else { in_all / 2 }
   round.improve(edit best, around_served, in_all - moving)
   round.improve(edit best, goals.map(target => Aim { target }), moving)
   best.timetable
 }
 
-// An attempt takes longer on a larger site, so one of over 400 zones gets fewer, down to a tenth.
-fn affordable(attempts: Attempts, site: Site) -> Attempts {
-  attempts.ceil_div(site.zones.size.ceil_div(400).clamp(1, 10))
+// An attempt's time grows with the zones and the window, so a large job gets fewer, down to a
+// tenth.
+fn affordable(attempts: Attempts, site: Site, window: Window) -> Attempts {
+  attempts.ceil_div((site.zones.size * window).ceil_div(200_000).clamp(1, 10))
 }
 
 // Raises the smallest shares until that stops working. It then settles those, and goes on to the

@@ -109,6 +109,6 @@ test "on the course with no priorities, every zone gets at least three quarters 
 test "a large site gets fewer attempts at sharing" {
   sites =
     [0, 400, 401, 2000, 20_000].map(size => on_one_pipe(1, List.filled(size, needs(1, 1, 1, 0))))
-  expect sites.map(site => affordable(200, site)) == [200, 200, 100, 40, 20]
-  expect sites.all(site => affordable(1, site) == 1)
+  expect sites.map(site => affordable(200, site, 500)) == [200, 200, 100, 40, 20]
+  expect sites.all(site => affordable(1, site, 500) == 1)
 }

@@ -149,16 +149,23 @@ pub fn Site.add_zone(
   @zone_names.add(name)
 }
 
-// Returns the site as it would be with just the zones that are more important than this.
-pub fn Site.above(self, priority: Priority) -> Site {
-  claim result.pipes == @pipes and result.zones == @zones.filter(zone => zone.priority < priority)
+// Returns the site as it would be without the zones that are less important than this.
+pub fn Site.down_to(self, priority: Priority) -> Site {
+  claim result.pipes == @pipes and result.zones == @zones.filter(zone => zone.priority <= priority)
 
-  zones = @zones.filter(zone => zone.priority < priority)
+  zones = @zones.filter(zone => zone.priority <= priority)
   Site { ..self, zones, zone_names: Set.of(zones.map(zone => zone.name)) }
 }
 
-// Returns the priority of the least important zones, or none if there are no zones.
-pub fn Site.last_priority(self) -> Priority? { @zones.map(zone => zone.priority).max() }
+// Returns the priorities that the zones have, the most important first.
+pub fn Site.priorities(self) -> List<Priority> {
+  var found = List<Priority>()
+  for priority in 1..10 {
+    if @zones.any(zone => zone.priority == priority) { found.push(priority) }
+  }
+
+  found
+}
 
 // Returns the positions of the pipes that a zone's water comes through, ending with the supply.
 pub fn Site.route(self, zone: Zone) -> List<Size> {
