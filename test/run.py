@@ -9,6 +9,7 @@ import subprocess
 import time
 from collections import defaultdict
 from fractions import Fraction
+from itertools import cycle
 
 
 def make_job(zone_count, supply, window_end):
@@ -42,6 +43,28 @@ def make_early_rush(supply):
     return {"window": {"start": "21:00", "end": "06:00"}, "pipes": [{"name": "main", "limit": supply}], "zones": zones}
 
 
+def make_course():
+    kinds = [("green", 60, 18, 6, 30), ("tee", 30, 20, 8, 25)]
+    kinds += [(f"fairway {part}", 80, 30, 12, 30) for part in "abc"] + [("rough", 55, 30, 15, 30)]
+    holes = [f"hole {number}" for number in range(1, 19)]
+    pipes = [{"name": "pump", "limit": 330}] + [{"name": hole, "from": "pump", "limit": 150} for hole in holes]
+    zones = [
+        {"name": f"{hole} {kind}", "pipe": hole, "flow": flow, "total": total, "longest_run": run, "soak": soak}
+        for hole in holes
+        for kind, flow, total, run, soak in kinds
+    ]
+    return {"window": {"start": "21:30", "end": "05:30"}, "pipes": pipes, "zones": zones}
+
+
+def with_priorities(job, priorities):
+    """Returns the job with these priorities given to its zones in turn."""
+    return {**job, "zones": [{**zone, "priority": each} for zone, each in zip(job["zones"], cycle(priorities))]}
+
+
+def by_priority(job):
+    return sorted(job["zones"], key=lambda zone: zone.get("priority", 5))
+
+
 def into_window(job, clock):
     def minute_of_day(text):
         return int(text[:2]) * 60 + int(text[3:])
@@ -50,6 +73,7 @@ def into_window(job, clock):
 
 
 def check_timetable(job, output):
+    """Returns the minutes that each zone gets."""
     pipes = {pipe["name"]: pipe for pipe in job["pipes"]}
     zones = {zone["name"]: zone for zone in job["zones"]}
     watered, last_end, flow_changes = defaultdict(int), {}, defaultdict(list)
@@ -70,9 +94,10 @@ def check_timetable(job, output):
             load += change
             assert load <= pipes[pipe]["limit"], pipe
 
-    named = {name: int(minutes) for name, minutes in re.findall(r'^  "(.*)" by (\d+) min$', output, re.M)}
-    missing = {name: zone["total"] - watered[name] for name, zone in zones.items()}
-    assert named == {name: minutes for name, minutes in missing.items() if minutes != 0}
+    named = [(name, int(minutes)) for name, minutes in re.findall(r'^  "(.*)" by (\d+) min$', output, re.M)]
+    missing = [(zone["name"], zone["total"] - watered[zone["name"]]) for zone in by_priority(job)]
+    assert named == [(name, minutes) for name, minutes in missing if minutes != 0]
+    return watered
 
 
 def route(pipes, zone):
@@ -84,8 +109,8 @@ def route(pipes, zone):
 
 def left_after(zone, minutes):
     """Returns the minutes that a zone still needs after it has had the site to itself for a while."""
-    cycle = zone["longest_run"] + max(zone["soak"], 1)
-    return zone["total"] - sum(minute % cycle < zone["longest_run"] for minute in range(minutes))
+    period = zone["longest_run"] + max(zone["soak"], 1)
+    return zone["total"] - sum(minute % period < zone["longest_run"] for minute in range(minutes))
 
 
 FLOW = r'Zone "(.*)" draws ([\d.]+), but pipe "(.*)" carries at most ([\d.]+)\.'
@@ -162,16 +187,40 @@ def check_reasons(job, output):
     return kinds
 
 
-def run(label, job, exit_code, reasons=()):
+def run(label, job, exit_code, reasons=(), most_seconds=math.inf):
+    """Returns the minutes that each zone gets."""
     with open("job.json", "w") as file:
         json.dump(job, file)
     started = time.monotonic()
     result = subprocess.run([os.environ["PROGRAM"], "job.json"], capture_output=True, text=True)
-    print(f"{label}: {time.monotonic() - started:.1f} s")
+    seconds = time.monotonic() - started
+    print(f"{label}: {seconds:.1f} s")
+    assert seconds < most_seconds
     assert result.returncode == exit_code, (result.returncode, result.stderr, result.stdout[-500:])
-    check_timetable(job, result.stdout)
+    watered = check_timetable(job, result.stdout)
     kinds = check_reasons(job, result.stdout)
     assert kinds == set(reasons), kinds
+    return watered
+
+
+def run_short_night(label, job, reasons, most_seconds):
+    """Also checks that the summary describes the same plan."""
+    watered = run(label, job, 3, reasons, most_seconds)
+    result = subprocess.run([os.environ["PROGRAM"], "--summary", "job.json"], capture_output=True, text=True)
+    rows = [
+        f'{zone.get("priority", 5):8}  {zone["total"]:5}  {watered[zone["name"]]:4}  {zone["name"]}'
+        for zone in by_priority(job)
+    ]
+    assert result.returncode == 3 and result.stdout.splitlines() == ["Priority  Asked  Gets  Zone"] + rows
+    return watered
+
+
+def run_four_priorities():
+    job = with_priorities(make_job(2_000, 900, "06:00"), [3, 1, 4, 2])
+    watered = run_short_night("2,000 zones in four priorities", job, ["water"], most_seconds=60)
+    without_last = {**job, "zones": [zone for zone in job["zones"] if zone["priority"] < 4]}
+    for name, minutes in run("the same without the last", without_last, exit_code=3, reasons=["water"]).items():
+        assert watered[name] >= minutes, name
 
 
 def run_with_unwritable_output(job):
@@ -188,4 +237,7 @@ run("20,000 zones in the longest window", make_job(20_000, 30_000, "20:59"), exi
 run("200 zones in a short night", make_job(200, 29, "23:00"), exit_code=3, reasons=["flow", "span", "water", "turns"])
 run("too much water at the start", make_early_rush(23), exit_code=3, reasons=["early water"])
 run("too many turns at the start", make_early_rush(29), exit_code=3, reasons=["early turns"])
+run_short_night("the course", with_priorities(make_course(), [1, 2, 3, 3, 3, 4]), ["water"], most_seconds=5)
+run_short_night("the course with no priorities", make_course(), ["water"], most_seconds=5)
+run_four_priorities()
 run_with_unwritable_output(make_early_rush(60))

@@ -9,7 +9,7 @@ import subprocess
 PIPE_COUNT = 1_000
 WINDOW = 540
 
-# Times are compared with each other, so that a slow machine passes too. The ratio is usually 1 to 3.
+# Times are compared with each other, so that a slow machine passes too. The ratio is usually 1 to 5.
 MOST_TIMES_SLOWER = 10
 SHORTEST_TIME = 0.05  # In seconds. Anything less is mostly noise.
 
