@@ -64,8 +64,8 @@ test "a zone that misses its target is held up by the pipe that's full while it 
   timetable: List<List<Run>> = [[Run { start: 0, end: 10 }], [Run { start: 10, end: 30 }]]
   var budgets = full_budgets(site, 30), rng = random.new(1)
   portions = whole_portions(site, 30)
-  expect bottlenecks(budgets, 30, portions, timetable, [10, 20]) == [none, 0]
+  expect bottlenecks(budgets, site, 30, portions, timetable, [10, 20]) == [none, 0]
 
-  correct(edit budgets, 30, portions, timetable, edit rng)
+  correct(edit budgets, site, 30, portions, timetable, edit rng)
   expect trimmed(budgets, portions).map(portion => portion.minutes) == [8, 22]
 }

@@ -64,8 +64,7 @@ pub spec fn is_too_large(site: Site, zone: Zone) -> Bool {
 pub fn dispatch(site: Site, window: Window, goals: [NightMinutes], aims: [Aim]) -> List<List<Run>> {
   proved require are_goals(site, window, goals) and aims.size == site.zones.size
   claim never panics
-  claim is_safe(site, window, result)
-  claim withholds_nothing(site, window, result)
+  claim rules.is_sound(site, window, result)
   claim every at, runs in result { watered(runs) <= goals[at] }
 
   layout = Layout.new(site)
@@ -94,6 +93,8 @@ fn requests_at(
   aims: [Aim],
 ) -> List<Request> {
   proved require progress.size == site.zones.size and aims.size == site.zones.size
+  proved require goals.size == site.zones.size and 0 <= minute < window
+  proved require every at, zone in progress { 0 <= zone.left <= goals[at] }
   claim are_distinct(site, result)
   claim every at, zone in site.zones {
     if progress[at].may_run(zone.needs, minute) {
@@ -132,6 +133,8 @@ fn Aim.place_in_line(
   minute: NightMinutes,
   window: Window,
 ) -> Int {
+  proved require had < goal
+
   if @keeps(minute) { return Urgency.kept.place(0) }
   if had >= @target {
     turn = zone.priority * 2 + Int(readiness)

@@ -9,7 +9,7 @@ import ./dispatch
 import ./rules { Run, Window }
 import ./search { Attempts }
 import ./sharing
-import ./site { Priority, Site }
+import ./site { Priority, Site, Zone }
 
 // `nearest` is the timetable that `search.fit` found for the whole site.
 pub fn serve_in_turn(
@@ -18,6 +18,11 @@ pub fn serve_in_turn(
   attempts: Attempts,
   nearest: [List<Run>],
 ) -> List<List<Run>> {
+  proved require rules.is_sound(site, window, nearest)
+  claim never panics
+  claim terminates
+  claim rules.is_sound(site, window, result)
+
   if search.gives(nearest, dispatch.goals(site, window)) { return copy nearest }
 
   // Each of the smaller jobs may take as long to fit as the whole one did, so they run side by
@@ -33,7 +38,15 @@ pub fn serve_in_turn(
 
   var timetable = List<List<Run>>()
   for at, priority in priorities {
+    invariant if at == 0 {
+      timetable.is_empty()
+    } else {
+      rules.is_sound(site.down_to(priorities[at - 1]), window, timetable)
+    }
+
     job = site.down_to(priority)
+    prove rules.is_sound(job, window, fits[at])
+    proof counts_served(site.zones, priorities, at)
     timetable = if search.gives(fits[at], dispatch.goals(job, window)) {
       fits[at]
     } else {
@@ -45,11 +58,35 @@ pub fn serve_in_turn(
   timetable
 }
 
+// The zones that come before one of the site's priorities are those down to the previous one.
+proof fn counts_served(zones: [Zone], priorities: [Priority], at: Int) {
+  require 0 <= at < priorities.size
+  require every zone in zones { priorities.has(zone.priority) }
+  require every later, each in priorities {
+    every earlier in 0..later { priorities[earlier] < each }
+  }
+
+  claim zones
+      .filter(zone => zone.priority <= priorities[at])
+      .count(zone => zone.priority < priorities[at])
+    == if at == 0 {
+      0
+    } else {
+      zones.filter(zone => zone.priority <= priorities[at - 1]).size
+    }
+}
+
 // Turns a timetable for the zones that are more important than `priority` into one for the whole
 // site, whose other zones stay off.
 fn with_empty_rows(site: Site, priority: Priority, timetable: [List<Run>]) -> List<List<Run>> {
+  proved require timetable.size == site.zones.count(zone => zone.priority < priority)
+  proved require rules.is_countable(timetable)
+  claim result.size == site.zones.size and rules.is_countable(result)
+
   var rows = List<List<Run>>(), next = 0
-  for zone in site.zones {
+  for at, zone in site.zones {
+    invariant next == site.zones[..at].count(each => each.priority < priority)
+
     if zone.priority < priority {
       rows.push(timetable[next])
       next += 1

@@ -145,7 +145,25 @@ pub fn minutes_watered(runs: [Run]) -> Int {
   runs.sum(run => run.end - run.start)
 }
 
+// Each zone's runs end within a day, and add up to no more than one.
+pub spec fn is_countable(timetable: [List<Run>]) -> Bool {
+  every runs in timetable {
+    0 <= watered(runs) <= longest_window and every run in runs { run.end <= longest_window }
+  }
+}
+
+// What holds of every timetable that the planner makes.
+pub spec fn is_sound(site: Site, window: Int, timetable: [List<Run>]) -> Bool {
+  is_safe(site, window, timetable)
+    and withholds_nothing(site, window, timetable)
+    and is_countable(timetable)
+}
+
 pub fn minutes_by_zone(timetable: [List<Run>]) -> List<NightMinutes> {
+  proved require is_countable(timetable)
+  claim result.size == timetable.size
+    and every at, runs in timetable { result[at] == watered(runs) }
+
   timetable.map(runs => minutes_watered(runs))
 }
 

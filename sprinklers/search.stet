@@ -21,8 +21,7 @@ pub data Fit { timetable: List<List<Run>>, reasons: List<Reason> }
 pub fn fit(site: Site, window: Window, attempts: Attempts) -> Fit {
   claim never panics
   claim terminates
-  claim rules.is_safe(site, window, result.timetable)
-  claim rules.withholds_nothing(site, window, result.timetable)
+  claim rules.is_sound(site, window, result.timetable)
 
   // On a long mainline, looking for reasons takes far longer than an attempt does.
   first_attempt = best_timetable(site, window, attempts: 1)
@@ -49,6 +48,9 @@ fn is_overcrowded(found: [Reason]) -> Bool {
 
 // Whether each zone gets at least that many minutes.
 pub fn gives(timetable: [List<Run>], minutes: [Int]) -> Bool {
+  proved require rules.is_countable(timetable) and minutes.size == timetable.size
+  claim result == every at, runs in timetable { rules.watered(runs) >= minutes[at] }
+
   for at, runs in timetable {
     if rules.minutes_watered(runs) < minutes[at] { return false }
   }
@@ -60,8 +62,7 @@ pub fn gives(timetable: [List<Run>], minutes: [Int]) -> Bool {
 fn best_timetable(site: Site, window: Window, attempts: Attempts) -> List<List<Run>> {
   claim never panics
   claim terminates
-  claim rules.is_safe(site, window, result)
-  claim rules.withholds_nothing(site, window, result)
+  claim rules.is_sound(site, window, result)
 
   goals = dispatch.goals(site, window)
   var aims = goals.map(target => Aim { target }), rng = random.new(1)
@@ -71,7 +72,7 @@ fn best_timetable(site: Site, window: Window, attempts: Attempts) -> List<List<R
     invariant if attempt == 0 {
       fewest_missing == Int.max_value()
     } else {
-      rules.is_safe(site, window, best) and rules.withholds_nothing(site, window, best)
+      rules.is_sound(site, window, best)
     }
 
     timetable = dispatch.dispatch(site, window, goals, aims)

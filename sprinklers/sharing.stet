@@ -20,11 +20,16 @@ type Round {
   goals: List<NightMinutes>,
   floors: List<NightMinutes>,
 }
+  claim dispatch.are_goals(@site, @window, @goals) and @floors.size == @site.zones.size
 
 type Outcome {
   timetable: List<List<Run>>,
   minutes: List<NightMinutes>,
   standing: List<(Priority, Int)>,
+}
+
+spec fn Round.allows(self, outcome: Outcome) -> Bool {
+  rules.is_sound(@site, @window, outcome.timetable) and outcome.minutes.size == @site.zones.size
 }
 
 // `served` has the runs of the zones that are more important than `priority`, and none of them gets
@@ -37,12 +42,19 @@ pub fn share_out(
   served: [List<Run>],
   nearest: [List<Run>],
 ) -> List<List<Run>> {
+  proved require served.size == site.zones.size and rules.is_countable(served)
+  proved require rules.is_sound(site, window, nearest)
+  claim never panics
+  claim terminates
+  claim rules.is_sound(site, window, result)
+
   goals = dispatch.goals(site, window)
   round = Round { site, window, priority, goals, floors: minutes_by_zone(served) }
 
   // The served zones get just the runs that they had. They're offered those minutes first, and in
   // any other minute when one of them could run, the rest leave it no room, or it would have run.
-  around_served = List.filled_by(goals.size, at => Aim { target: goals[at], kept: served[at] })
+  var around_served = List<Aim>()
+  for at, kept in served { around_served.push(Aim { target: goals[at], kept }) }
   var best = round.attempt(around_served)
   _ = round.keep_if_fairer(edit best, round.outcome_of(copy nearest))
 
@@ -58,16 +70,23 @@ pub fn share_out(
 // An attempt's time grows with the zones and the window, so a large job gets fewer, down to a
 // tenth.
 fn affordable(attempts: Attempts, site: Site, window: Window) -> Attempts {
-  attempts.ceil_div((site.zones.size * window).ceil_div(200_000).clamp(1, 10))
+  attempts.ceil_div(site.zones.size.ceil_div(200_000 / window).clamp(1, 10))
 }
 
 // Raises the smallest shares until that stops working. It then settles those, and goes on to the
 // next smallest, whose zones may still be able to trade water among themselves.
 fn Round.improve(self, edit best: Outcome, first_aims: [Aim], attempts: Int) {
+  proved require @allows(best) and first_aims.size == @site.zones.size
+  claim never panics
+  claim @allows(best)
+
   var aims = copy first_aims, rng = random.new(1), fruitless = 0
   var portions = @portions(), pipe_budgets = budgets.full_budgets(@site, @window)
   enough = portions.map(portion => portion.minutes)
   for _ in 0..attempts {
+    invariant @allows(best) and budgets.describe(pipe_budgets, @site) and fruitless < patience
+    invariant aims.size == @site.zones.size and portions.size == @site.zones.size
+
     if search.gives(best.timetable, enough) { return }
 
     targets = budgets.trimmed(pipe_budgets, portions)
@@ -77,13 +96,13 @@ fn Round.improve(self, edit best: Outcome, first_aims: [Aim], attempts: Int) {
       search.update_boost(edit aim, max(aim.target - outcome.minutes[at], 0), edit rng)
     }
 
-    budgets.correct(edit pipe_budgets, @window, targets, outcome.timetable, edit rng)
+    budgets.correct(edit pipe_budgets, @site, @window, targets, outcome.timetable, edit rng)
     fruitless = if @keep_if_fairer(edit best, outcome) { 0 } else { fruitless + 1 }
     if fruitless < patience { continue }
 
     fruitless = 0
     if settle_smallest(edit portions, best.minutes) {
-      budgets.allow_for(edit pipe_budgets, @window, portions, best.minutes)
+      budgets.allow_for(edit pipe_budgets, @site, @window, best.minutes)
     } else {
       (portions, pipe_budgets) = (@portions(), budgets.full_budgets(@site, @window))
     }
@@ -93,6 +112,9 @@ fn Round.improve(self, edit best: Outcome, first_aims: [Aim], attempts: Int) {
 // Settles the short zones with the smallest share at the minutes that they get. Returns false if
 // all the short zones were settled already.
 fn settle_smallest(edit portions: List<Portion>, minutes: [NightMinutes]) -> Bool {
+  proved require minutes.size == portions.size
+  claim portions.size == old portions.size
+
   open_shares = List.filled_by(portions.size, at => {
     is_open = not portions[at].is_settled and minutes[at] < portions[at].goal
     if is_open { shares.share(minutes[at], portions[at].goal) } else { shares.whole }
@@ -123,16 +145,25 @@ fn Round.portions(self) -> List<Portion> {
 }
 
 fn Round.attempt(self, aims: [Aim]) -> Outcome {
+  proved require aims.size == @site.zones.size
+  claim @allows(result)
+
   @outcome_of(dispatch.dispatch(@site, @window, @goals, aims))
 }
 
 fn Round.outcome_of(self, take timetable: List<List<Run>>) -> Outcome {
+  proved require rules.is_sound(@site, @window, timetable)
+  claim @allows(result)
+
   minutes = minutes_by_zone(timetable)
   Outcome { timetable, standing: shares.standing(@site, @goals, minutes), minutes }
 }
 
 // Returns whether the outcome was kept.
 fn Round.keep_if_fairer(self, edit best: Outcome, take outcome: Outcome) -> Bool {
+  proved require @allows(best) and @allows(outcome)
+  claim @allows(best)
+
   is_fairer = outcome.standing > best.standing and search.gives(outcome.timetable, @floors)
   if is_fairer { best = outcome }
   is_fairer

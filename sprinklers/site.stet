@@ -1,6 +1,8 @@
 // The pipes and zones of a site. A pipe can only branch from one that's already there, so the
 // pipes always form a tree with one supply.
 
+import ./rules
+
 pub type Thousandths = Decimal(3)
 
 // A flow may be in any unit, as long as the whole site uses the same one. It's exact, so zones that
@@ -152,13 +154,20 @@ pub fn Site.add_zone(
 // Returns the site as it would be without the zones that are less important than this.
 pub fn Site.down_to(self, priority: Priority) -> Site {
   claim result.pipes == @pipes and result.zones == @zones.filter(zone => zone.priority <= priority)
+  claim if every zone in @zones { zone.priority <= priority } { identical(result, self) }
 
+  if @zones.all(zone => zone.priority <= priority) { return self }
   zones = @zones.filter(zone => zone.priority <= priority)
   Site { ..self, zones, zone_names: Set.of(zones.map(zone => zone.name)) }
 }
 
 // Returns the priorities that the zones have, the most important first.
 pub fn Site.priorities(self) -> List<Priority> {
+  claim every zone in @zones { result.has(zone.priority) }
+  claim every at, priority in result {
+    every earlier in 0..at { result[earlier] < priority }
+  }
+
   var found = List<Priority>()
   for priority in 1..10 {
     if @zones.any(zone => zone.priority == priority) { found.push(priority) }
@@ -171,10 +180,17 @@ pub fn Site.priorities(self) -> List<Priority> {
 pub fn Site.route(self, zone: Zone) -> List<Size> {
   require zone.pipe < @pipes.size
   claim result.size > 0 and every pipe in result { pipe < @pipes.size }
+  claim every pipe in result { rules.feeds(@pipes, pipe, zone.pipe) }
+  claim every at, pipe in result {
+    every earlier in 0..at { result[earlier] > pipe }
+  }
 
   var route: List<Size> = [zone.pipe]
   while @pipes[route[route.size - 1]].parent is some(parent) {
     decreases route[route.size - 1]
+    invariant every pipe in 0..=route[route.size - 1] {
+      rules.feeds(@pipes, pipe, zone.pipe) == rules.feeds(@pipes, pipe, route[route.size - 1])
+    }
 
     route.push(parent)
   }

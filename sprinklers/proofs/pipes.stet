@@ -1,7 +1,7 @@
 // Why zones that share a pipe can't get more through it than its limit allows.
 part of reasons
 
-spec fn share_pipe(site: Site, pipe: Size, zones: [Size]) -> Bool {
+pub spec fn share_pipe(site: Site, pipe: Size, zones: [Size]) -> Bool {
   pipe < site.pipes.size
     and (every zone in zones {
       zone < site.zones.size and feeds(site.pipes, pipe, site.zones[zone].pipe)
@@ -119,6 +119,27 @@ proof fn crowd_fits_pipe(
 
   crowd_is_part_of_load(site, timetable, crowd.pipe, crowd.zones, minute, site.zones.size)
   prove rules.respects_pipes(site, timetable, minute)
+}
+
+// The flow that these zones draw in one minute, in thousandths.
+pub spec fn drawn_by(site: Site, timetable: [List<Run>], zones: [Size], minute: Int) -> Int {
+  zones.sum(zone => flow_of(site, zone) * on(timetable, zone, minute))
+}
+
+pub proof fn drawn_fits_pipe(
+  site: Site,
+  window: Window,
+  timetable: [List<Run>],
+  pipe: Size,
+  zones: [Size],
+) {
+  require is_safe(site, window, timetable), share_pipe(site, pipe, zones)
+  claim every minute in 0..window {
+    drawn_by(site, timetable, zones, minute) <= site.pipes[pipe].limit.units
+  } by {
+    crowd_is_part_of_load(site, timetable, pipe, zones, minute, site.zones.size)
+    prove rules.respects_pipes(site, timetable, minute)
+  }
 }
 
 proof fn water_is_limited(
