@@ -32,6 +32,11 @@ spec fn Round.allows(self, outcome: Outcome) -> Bool {
   rules.is_sound(@site, @window, outcome.timetable) and outcome.minutes.size == @site.zones.size
 }
 
+spec fn Round.meets_floors(self, outcome: Outcome) -> Bool {
+  outcome.timetable.size == @floors.size
+    and every at, runs in outcome.timetable { rules.watered(runs) >= @floors[at] }
+}
+
 // `served` has the runs of the zones that are more important than `priority`, and none of them gets
 // fewer minutes in the result. `nearest` is a timetable for the whole site that's worth comparing.
 pub fn share_out(
@@ -79,12 +84,14 @@ fn Round.improve(self, edit best: Outcome, first_aims: [Aim], attempts: Int) {
   proved require @allows(best) and first_aims.size == @site.zones.size
   claim never panics
   claim @allows(best)
+  claim if @meets_floors(old best) { @meets_floors(best) }
 
   var aims = copy first_aims, rng = random.new(1), fruitless = 0
   var portions = @portions(), pipe_budgets = budgets.full_budgets(@site, @window)
   enough = portions.map(portion => portion.minutes)
   for _ in 0..attempts {
     invariant @allows(best) and budgets.describe(pipe_budgets, @site) and fruitless < patience
+    invariant if @meets_floors(old best) { @meets_floors(best) }
     invariant aims.size == @site.zones.size and portions.size == @site.zones.size
 
     if search.gives(best.timetable, enough) { return }
@@ -163,6 +170,7 @@ fn Round.outcome_of(self, take timetable: List<List<Run>>) -> Outcome {
 fn Round.keep_if_fairer(self, edit best: Outcome, take outcome: Outcome) -> Bool {
   proved require @allows(best) and @allows(outcome)
   claim @allows(best)
+  claim if @meets_floors(old best) { @meets_floors(best) }
 
   is_fairer = outcome.standing > best.standing and search.gives(outcome.timetable, @floors)
   if is_fairer { best = outcome }
