@@ -23,8 +23,8 @@ Rules 1 to 7 hold for zones of every priority.
 - One zone may start at the very minute that another stops. No time is allowed for valves to close.
 - A zone may be on a pipe that also has branches.
 - A zone whose total is 0 gets no runs, and never makes a job impossible. A pipe whose limit is 0 is closed.
-- When not everything fits, more important zones are served first, even if that waters fewer minutes in all. So a less important zone may get nothing. It may also run earlier in the night than a more important one.
-- Zones of one priority share their shortfall. The timetable is the one tried whose smallest share is largest, then its next smallest, and so on.
+- On a short night, a less important zone may get nothing. It may also run earlier in the night than a more important one.
+- The attempts at sharing may happen to water everything, and the verdict is then that the night fits.
 - A zone that's impossible by itself is left out of the reasons about its pipes, and each pipe gets at most one reason. So mending the reasons given may bring up another.
 - In an explanation, the time that a pipe's zones take is rounded up to a whole minute.
 - On a short night the attempts are counted afresh for each priority: once to water everything down to that priority, and once to share it out. If a pipe is shown to be overcrowded, there's just one attempt to water everything.

@@ -30,6 +30,8 @@ A job file is JSON, like [examples/park.json](examples/park.json). With no file,
 
 Flows are in any one unit, with up to three decimal places. No number may be above a million.
 
+**Clock changes aren't modelled.** Times are counted from the window's start, as on a clock that doesn't change. On a night when the clocks go forward or back, a controller that follows them could shorten a pause or stretch a run, and a printed time may not exist or may come twice.
+
 If not everything fits, you still get a safe timetable, and the zones left short are named, the most important first. With a smaller supply and a shorter night:
 
     sed 's/100/70/; s/22.5/30/; s/00:45/00:40/' examples/park.json | tmp/sprinklers
@@ -40,12 +42,14 @@ On     Off    Min  Zone
 23:10  23:35   25  Pitch
 23:35  23:47   12  Rose beds
 23:47  23:57   10  Bowling green
-23:57  00:22   25  Pitch
-00:22  00:34   12  Rose beds
-00:34  00:40    6  Bowling green
+23:57  00:20   23  Pitch
+00:20  00:31   11  Rose beds
+00:31  00:40    9  Bowling green
 
 Left short:
-  "Bowling green" by 4 min
+  "Bowling green" by 1 min
+  "Rose beds" by 1 min
+  "Pitch" by 2 min
 
 No timetable can fit everything:
   Pipe "main" carries at most 70, so these zones run at most 1 at a time and take at least 104 min, but the window is 100 min.
@@ -73,6 +77,15 @@ Priority  Asked  Gets  Zone
 | 3 | The job is impossible, and the reasons are printed. |
 | 4 | The output couldn't be written. |
 
+## Who goes short
+
+Priorities make no difference to a night that fits. On one that doesn't:
+
+- More important zones are served first, even if that waters fewer minutes in all. No zone gets fewer minutes than it would, with the same attempts, if all the zones less important than it were left out. A less important zone still gets the water that they can't use.
+- Zones of one priority share their shortfall. A zone's share is the minutes that it gets, divided by the most that it could get with the site to itself, up to its total. The planner makes the smallest share as large as it can, then the next smallest, and so on.
+
+**It doesn't always find the fairest timetable.** It keeps the fairest of those that it tries, and `--attempts N` tries more. Verdicts, reasons and exit codes are about the whole job, whatever the priorities.
+
 ## The library
 
 Copy the folder sprinklers/ into your project, and add the line `folder sprinklers restricted` to your package.stet. [examples/demo.stet](examples/demo.stet) is a whole program that uses it.
@@ -91,6 +104,8 @@ fn main() {
 }
 ```
 
+`add_zone` also takes a priority, as in `priority: 1`, which is 5 if it's left out.
+
 `plan.verdict` is `complete`, `undecided` or `impossible` with its reasons, and `sprinklers.explain` puts a reason into words. There are four kinds:
 
 - A zone overloads a pipe all by itself.
@@ -102,13 +117,15 @@ The last two may be about just the first part of the night, when soak pauses for
 
 The planner goes through the night a minute at a time, and gives the water to the zones with the least time to spare. If some are left short, it tries again in their favor. A night of 2,000 zones takes well under a second if the first attempt fits, and about 10 seconds if all 200 are needed. That can double or triple if they're spread along a mainline of thousands of pipes.
 
+If the night still doesn't fit, it adds the zones a priority at a time. It gives each zone a fair target from the water that its pipes can carry, and corrects the targets after each attempt. A course of 108 zones takes about a second, and an overcrowded night of 2,000 zones in four priorities under 10 seconds. The slowest such job that was tried took 48 seconds on four cores: it had a 24-hour window, and needed every attempt at every priority.
+
 ## How sure it is
 
-**Proved,** for every site and window:
+**Proved,** for every site and window, and for zones of every priority:
 - No pipe is overloaded at any instant, no pause is shortened, no run is stretched, no zone is overwatered, and nothing runs outside the window.
 - A zone that's left short was never off in a minute when it was free to run and its pipes had room. That doesn't make the timetable the best one, since moving other runs might fit more.
 - `plan` always ends, and never panics unless the check on its reasons, below, fails.
-- The zones left short are exactly those that are named, once each, with their missing minutes. The minutes watered and missing add up to those that you asked for. The verdict is `complete` exactly when none are missing.
+- The zones left short are exactly those that are named, once each, with their missing minutes and the most important first. The minutes watered and missing add up to those that you asked for. The verdict is `complete` exactly when none are missing.
 - `explain` accepts every reason that `plan` gives, refuses any reason if the job can be done, and never panics.
 - A site's pipes form one tree, and each pipe and zone is attached to the pipe that you named. No two pipes share a name, nor do two zones. One is refused only if its name is taken or its pipe is unknown.
 
@@ -118,10 +135,13 @@ The proofs stop at the values that the library returns. They cover no text.
 - If the job is called impossible, there's at least one reason, and each reason rules out every timetable in whole minutes. The search for reasons only proposes, and `plan` would panic rather than return a false one.
 
 **Only tested:**
+- That no zone loses a minute to less important ones. Generated jobs are planned again with each number of priorities left out, and compared. The search starts from a timetable that repeats the more important zones' runs, which is tested on generated sites too.
+- That a night which fits keeps the timetable that it had before there were priorities. It's compared with a record of 28 tight nights.
+- How fair the shares are. On 269 tiny short nights that were also searched in full, the plan was the fairest possible for 262. On the 108-zone course in the tests, every green and tee gets its total and every fairway at least 27 of its 30 minutes. With no priorities, every zone there gets at least three quarters.
 - That the planner fits everything, or finds a reason, when it could. It doesn't always, and a longer window can even do worse than a shorter one. On 600 tiny sites that were also searched in full, it missed a timetable for 2 and a reason for 11, and said `undecided`. It fits at least 38 of 40 larger nights that were packed tight.
 - That the search for reasons never proposes a false one, which would leave you with no plan. It's tried on generated sites with flows of any size, closed pipes and windows of up to a day.
 - The words and figures of an explanation. On 400 generated nights, each name and figure is compared with a slow count. The division that rounds the minutes up is proved, but what's divided is only tested.
-- The speed. test/speed.py compares long mainlines and other deep trees with short pipes.
-- Reading the job file, and the printed timetable and its clock times. test/run.py checks the printed timetables of sites with up to 20,000 zones, and works each printed reason out again from the job file.
+- The speed. test/run.py times the course and a short night of 2,000 zones, and test/speed.py compares long mainlines and other deep trees with short pipes.
+- Reading the job file, the printed timetable and its clock times, the summary, and that zones of one priority are listed in the file's order. test/run.py checks the printed timetables of sites with up to 20,000 zones, and works each printed reason out again from the job file.
 
-[NOTES.md](NOTES.md) has the open questions and the smaller rules.
+[NOTES.md](NOTES.md) has the rules that must always hold, and the smaller ones.

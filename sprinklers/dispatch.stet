@@ -27,6 +27,9 @@ type Urgency = kept | must_continue | must_start | running | waiting | past_targ
 
 type Readiness = may_continue | may_start
 
+// Water that's left over only needs a rough order of shares.
+const share_steps = 256
+
 type Request { zone: Size, place: Int }
 
 // Returns the minutes that each zone could get if it had the site to itself, up to its total.
@@ -138,7 +141,7 @@ fn Aim.place_in_line(
   if @keeps(minute) { return Urgency.kept.place(0) }
   if had >= @target {
     turn = zone.priority * 2 + Int(readiness)
-    return Urgency.past_target.place(turn * 256 + had * 256 / goal)
+    return Urgency.past_target.place(turn * share_steps + had * share_steps / goal)
   }
 
   slack = window - minute - zone.needs.span_of(@target - had)

@@ -42,7 +42,9 @@ pub type Verdict =
 pub data Shortfall { zone: Text, missing_minutes: Int, priority: Priority = default_priority }
 
 // Plans a night that lasts `window` minutes. It tries up to `attempts` timetables, and stops at the
-// first that fits. The same arguments always give the same plan.
+// first that fits. If none does, it serves the zones in order of priority, with as many attempts
+// again for each, and those of one priority share their shortfall. The same arguments always give
+// the same plan.
 //
 // The reasons are checked before they're returned. A failed check would be a bug in the planner,
 // and is a panic.
