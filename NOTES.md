@@ -1,7 +1,7 @@
 # Notes
 
 ## Open questions
-None.
+- **May a zone marked `first` take water from a more important one?** The ticket lets any zone go first, but doesn't lift rule 8, and on some nights both can't hold. Say that a green of priority 1 needs the pipe for the whole window, and beds of priority 9 are marked. For now rule 8 wins: the mark is set aside, and only the timetable shows that. If the mark should win, rule 8 needs an exception for the opening run. A shorter opening run is a third choice, but it would cost the zone a full soak pause.
 
 ## Rules that must always hold
 1. At no instant do the running zones overload a pipe between them and the supply.
@@ -12,9 +12,11 @@ None.
 6. I'm told that the job is impossible only if it is, and then I'm told why, in figures that I can check.
 7. Water isn't withheld from a short zone while it's free to run and its pipes have room.
 8. No zone gets fewer minutes than it would, with the same attempts, if all the zones less important than it were left out of the job.
-9. A job that was fully watered before there were priorities gets the same timetable, whatever its priorities.
+9. A job that was fully watered before there were priorities gets the same timetable, whatever its priorities, unless it marks a zone.
+10. A job that marks no zone gets exactly the output that it got before zones could be marked, and as quickly.
+11. The opening run counts toward its zone's total, and the full soak pause follows it.
 
-Rules 1 to 7 hold for zones of every priority.
+Rules 1 to 7 hold for zones of every priority, and rules 1 to 8 whichever zone is marked.
 
 ## Other rules
 - All times are whole minutes, and "impossible" means that no timetable in whole minutes exists.
@@ -24,6 +26,9 @@ Rules 1 to 7 hold for zones of every priority.
 - A zone may be on a pipe that also has branches.
 - A zone whose total is 0 gets no runs, and never makes a job impossible. A pipe whose limit is 0 is closed.
 - On a short night, a less important zone may get nothing. It may also run earlier in the night than a more important one.
+- A marked zone that overloads a pipe by itself gets no runs (rule 1).
+- More important zones' runs are moved to make room for the opening run. If the planner finds no way to do that without costing one of them a minute, the job is planned just as if no zone were marked (rule 8). That search has its own count of attempts.
+- The opening run may take minutes from zones of its own priority or a less important one, even on a night that would fit without it. That night is undecided, not impossible.
 - The attempts at sharing may happen to water everything, and the verdict is then that the night fits.
 - A zone that's impossible by itself is left out of the reasons about its pipes, and each pipe gets at most one reason. So mending the reasons given may bring up another.
 - In an explanation, the time that a pipe's zones take is rounded up to a whole minute.
