@@ -46,9 +46,11 @@ pub data Pipe { name: Text, limit: Flow, parent: Size? }
 // `pipe` is a position in the site's pipes.
 pub data Zone { name: Text, pipe: Size, needs: Watering, priority: Priority = default_priority }
 
+// `first` is the position of the zone that's marked to come on when the window opens.
 pub type Site {
   pub readonly pipes: List<Pipe>,
   pub readonly zones: List<Zone>,
+  pub readonly first: Size?,
   pipe_positions: Map<Text, Size>,
   zone_names: Set<Text>,
 }
@@ -56,6 +58,7 @@ pub type Site {
     if pipe.parent is some(parent) { parent < at } else { at == 0 }
   }
   claim every zone in @zones { zone.pipe < @pipes.size }
+  claim if @first is some(at) { at < @zones.size }
   // A name means just one pipe, or just one zone.
   claim every at, pipe in @pipes {
     every earlier in 0..at { @pipes[earlier].name != pipe.name }
@@ -91,15 +94,29 @@ pub SiteError is Shown {
   }
 }
 
+pub type MarkError = unknown_zone(Text) | second_mark(marked: Text, refused: Text)
+
+pub MarkError is Shown {
+  fn text(self) -> Text {
+    match self {
+      :unknown_zone(name) => "there's no zone named \"{name}\""
+      :second_mark(marked, refused) =>
+        "zones \"{marked}\" and \"{refused}\" are both marked \"first\", but only one may be"
+    }
+  }
+}
+
 // Starts a site with the pipe that all of its water comes through.
 pub fn Site.new(supply: Str, limit: Flow) -> Site {
   claim result.pipes == [Pipe { name: supply, limit, parent: none }] and result.zones.is_empty()
+  claim result.first is none
 
   var pipe_positions = Map<Text, Size>()
   pipe_positions[supply] = 0
   Site {
     pipes: [Pipe { name: supply, limit, parent: none }],
     zones: [],
+    first: none,
     pipe_positions,
     zone_names: Set(),
   }
@@ -113,6 +130,7 @@ pub fn Site.add_pipe(edit self, name: Str, from: Str, limit: Flow) fails SiteErr
     @pipes.last() is some(added)
       and @pipes == old @pipes + [added]
       and @zones == old @zones
+      and @first == old @first
       and added.name == name
       and added.limit == limit
       and added.parent is some(parent)
@@ -139,6 +157,7 @@ pub fn Site.add_zone(
     @zones.last() is some(added)
       and @zones == old @zones + [added]
       and @pipes == old @pipes
+      and @first == old @first
       and added.name == name
       and added.needs == needs
       and added.priority == priority
@@ -151,6 +170,19 @@ pub fn Site.add_zone(
   @zone_names.add(name)
 }
 
+// Marks the zone that's to come on when the window opens. Only one zone may be marked.
+pub fn Site.mark_first(edit self, name: Str) fails MarkError {
+  claim succeeds
+    == (@has_zone(name) and if (old @first) is some(marked) { @zones[marked].name == name })
+  claim if fails { identical(self, old self) }
+  claim @pipes == old @pipes and @zones == old @zones
+  claim if succeeds { @first is some(marked) and @zones[marked].name == name }
+
+  at = @zones.find_where(zone => zone.name == name) else fail :unknown_zone(name)
+  if @first is some(marked) and marked != at { fail :second_mark(@zones[marked].name, name) }
+  @first = at
+}
+
 // Returns the site as it would be without the zones that are less important than this.
 pub fn Site.down_to(self, priority: Priority) -> Site {
   claim result.pipes == @pipes and result.zones == @zones.filter(zone => zone.priority <= priority)
@@ -158,7 +190,13 @@ pub fn Site.down_to(self, priority: Priority) -> Site {
 
   if @zones.all(zone => zone.priority <= priority) { return self }
   zones = @zones.filter(zone => zone.priority <= priority)
-  Site { ..self, zones, zone_names: Set.of(zones.map(zone => zone.name)) }
+  first = if @first is some(at) {
+    zones.find_where(zone => zone.name == @zones[at].name)
+  } else {
+    none
+  }
+
+  Site { ..self, zones, first, zone_names: Set.of(zones.map(zone => zone.name)) }
 }
 
 // Returns the priorities that the zones have, the most important first.

@@ -25,6 +25,25 @@ test "a name that's unknown or already taken is refused" {
   expect site.add_zone("roses", pipe: "main", needs: needs) fails :duplicate_zone("roses")
 }
 
+test "one zone may be marked to go first, and a second is refused" {
+  var site = Site.new("main", 100)
+  for name in ["roses", "lawn"] { site.add_zone(name, pipe: "main", needs: needs) }
+  expect site.mark_first("beds") fails :unknown_zone("beds")
+  expect site.first is none
+
+  site.mark_first("lawn")
+  site.mark_first("lawn")
+  expect site.mark_first("roses") fails :second_mark("lawn", "roses")
+  expect site.first == 1
+}
+
+test "the mark stays with its zone when less important ones are left out" {
+  var site = Site.new("main", 100)
+  for priority in [3, 1, 2] { site.add_zone("zone {priority}", "main", needs, priority) }
+  site.mark_first("zone 2")
+  expect [3, 2, 1].map(priority => site.down_to(priority).first) == [2, 1, none]
+}
+
 test "a zone that needs no soak still pauses for a minute" {
   expect needs.pause() == 20
   expect Watering { ..needs, soak: 0 }.pause() == 1

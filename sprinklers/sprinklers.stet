@@ -18,6 +18,7 @@ pub type Pipe = sites.Pipe
 pub type Zone = sites.Zone
 pub type Site = sites.Site
 pub type SiteError = sites.SiteError
+pub type MarkError = sites.MarkError
 pub type Run = rules.Run
 pub type Window = rules.Window
 pub type Reason = reasons.Reason
