@@ -1,6 +1,6 @@
 // Goes through the night a minute at a time, and gives the water to the zones that can least afford
-// to wait. The proofs don't depend on the order in which zones are offered water, so that's free to
-// tune.
+// to wait. The marked zone's opening run comes before them all. The proofs don't otherwise depend
+// on the order in which zones are offered water, so that's free to tune.
 
 import ./layout as layouts { Layout }
 import ./reasons
@@ -15,7 +15,7 @@ type Progress { left: Int, runs: List<Run> = [] }
 
 // How a zone is favored in one attempt. Once it has had its `target`, it only gets water that's
 // left over. With a boost, it's treated as if it had that many fewer minutes to spare. In the
-// minutes of its `kept` runs, it's offered water before any other zone.
+// minutes of its `kept` runs, it's offered water before anything but the opening run.
 pub data Aim { target: NightMinutes, boost: Boost = 0, kept: List<Run> = [] }
 
 // Boosts fade fast enough never to pass this.
@@ -23,7 +23,7 @@ pub type Boost = Int where 0 <= it <= 15_000
 
 // The order in which zones are offered water. A run is only cut short for a zone that has run out
 // of time, since every cut costs a soak pause.
-type Urgency = kept | must_continue | must_start | running | waiting | past_target
+type Urgency = opening | kept | must_continue | must_start | running | waiting | past_target
 
 type Readiness = may_continue | may_start
 
@@ -116,7 +116,12 @@ fn requests_at(
 
     readiness = progress[at].readiness(zone.needs, minute) else continue
     had = goals[at] - progress[at].left
-    place = aims[at].place_in_line(zone, readiness, had, goals[at], minute, window)
+    place = if site.first == at and minute < zone.needs.longest_run {
+      Urgency.opening.place(0)
+    } else {
+      aims[at].place_in_line(zone, readiness, had, goals[at], minute, window)
+    }
+
     requests.push(Request { zone: at, place })
   }
 

@@ -6,13 +6,15 @@
 
 import parallel
 import ./dispatch
+import ./opening
 import ./rules { Run, Window }
 import ./search { Attempts }
 import ./sharing
 import ./site { Priority, Site, Zone }
 
-// `nearest` is the timetable that `search.fit` found for the whole site.
-pub fn serve_in_turn(
+// `nearest` is the timetable that `search.fit` found for the whole site. Not even the opening run
+// may take a minute from a more important zone, so the mark is set aside if there's no room for it.
+pub fn serve(
   site: Site,
   window: Window,
   attempts: Attempts,
@@ -22,6 +24,25 @@ pub fn serve_in_turn(
   claim never panics
   claim terminates
   claim rules.is_sound(site, window, result)
+
+  if serve_in_turn(site, window, attempts, nearest) is some(timetable) { return timetable }
+
+  unmarked = site.unmarked()
+  serve_in_turn(unmarked, window, attempts, search.fit(unmarked, window, attempts).timetable)
+    else panic("only an opening run can lack room")
+}
+
+// Returns none if no room was found for the opening run.
+fn serve_in_turn(
+  site: Site,
+  window: Window,
+  attempts: Attempts,
+  nearest: [List<Run>],
+) -> List<List<Run>>? {
+  proved require rules.is_sound(site, window, nearest)
+  claim never panics
+  claim terminates
+  claim if result is some(timetable) { rules.is_sound(site, window, timetable) }
 
   if search.gives(nearest, dispatch.goals(site, window)) { return copy nearest }
 
@@ -51,7 +72,8 @@ pub fn serve_in_turn(
       fits[at]
     } else {
       served = with_empty_rows(job, priority, timetable)
-      sharing.share_out(job, window, attempts, priority, served, fits[at])
+      moved = try opening.make_room(job, window, priority, served)
+      sharing.share_out(job, window, attempts, priority, moved, fits[at])
     }
   }
 

@@ -1,5 +1,5 @@
 import ./samples {
-  Sketch, contested_night, needs, on_one_pipe, packed_site, pipes_of, with_priorities,
+  Sketch, contested_night, needs, on_one_pipe, packed_site, pipes_of, with_first, with_priorities,
 }
 import ./sprinklers { plan }
 
@@ -31,6 +31,7 @@ fn expect_no_zone_loses(site: Site, window: Window, attempts: Attempts) {
     for at, zone in site.zones {
       if zone.priority > last { continue }
       smaller.add_zone(zone.name, site.pipes[zone.pipe].name, zone.needs, zone.priority)
+      if site.first == at { smaller.mark_first(zone.name) }
       positions.push(at)
     }
 
@@ -54,6 +55,22 @@ test "no zone loses a minute to less important ones" (
 test "no zone loses a minute to less important ones, on a night of any length" (seed: Int) {
   (site, window) = contested_night(seed)
   expect_no_zone_loses(with_priorities(site, [2, 3, 1, 2]), window, attempts: 4)
+}
+
+test "no zone loses a minute to less important ones, whichever zone is marked" (
+  sketch: Sketch,
+  window: ShortWindow,
+  attempts: FewAttempts,
+  marked: u8,
+) {
+  site = sketch.site()
+  if site.zones.is_empty() { return }
+  expect_no_zone_loses(with_first(site, Int(marked) % site.zones.size), window, attempts)
+}
+
+test "no zone loses a minute to an opening run, on a night of any length" (seed: Int) {
+  (site, window) = contested_night(seed)
+  expect_no_zone_loses(with_first(with_priorities(site, [2, 1, 3, 2]), 0), window, attempts: 4)
 }
 
 test "zones that only just fit by themselves lose nothing to one that asks for the whole night" {

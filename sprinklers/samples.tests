@@ -26,6 +26,12 @@ pub fn with_priorities(site: Site, priorities: [Priority]) -> Site {
   ranked
 }
 
+// Returns the site with the zone at this position marked to go first.
+pub fn with_first(take site: Site, at: Size) -> Site {
+  site.mark_first(site.zones[at].name)
+  site
+}
+
 // Returns the site without its zones.
 pub fn pipes_of(site: Site) -> Site {
   var bare = Site.new(site.pipes[0].name, site.pipes[0].limit)

@@ -183,6 +183,8 @@ pub fn Site.mark_first(edit self, name: Str) fails MarkError {
   @first = at
 }
 
+pub fn Site.unmarked(self) -> Site { Site { ..self, first: none } }
+
 // Returns the site as it would be without the zones that are less important than this.
 pub fn Site.down_to(self, priority: Priority) -> Site {
   claim result.pipes == @pipes and result.zones == @zones.filter(zone => zone.priority <= priority)

@@ -1,0 +1,84 @@
+import ./samples {
+  Sketch, contested_night, needs, on_one_pipe, route_of, with_first, with_priorities,
+}
+import ./sprinklers { Plan, Reason, plan }
+
+fn times(site: Site, window: Window) -> List<Text> {
+  plan(site, window).timetable.map(runs => runs.map(run => "{run.start}-{run.end}").join(" "))
+}
+
+test "the opening run lasts for the longest run, the total or the window, whichever is least" {
+  for (total, window, expected) in [(12, 20, "0-10"), (7, 20, "0-7"), (12, 4, "0-4"), (0, 20, "")] {
+    site = on_one_pipe(10, [needs(10, 60, 60, 0), needs(10, total, 10, 60)])
+    expect times(with_first(site, 1), window)[1] == expected
+  }
+}
+
+test "the opening run counts toward the total, and the full soak pause follows it" {
+  expect times(with_first(on_one_pipe(10, [needs(10, 15, 10, 20)]), 0), 90) == ["0-10 30-35"]
+  expect times(with_first(on_one_pipe(10, [needs(10, 15, 10, 0)]), 0), 90) == ["0-10 11-16"]
+}
+
+test "a marked zone that overloads a pipe by itself stays off" {
+  site = on_one_pipe(10, [needs(10, 10, 10, 0), needs(10.001, 10, 10, 0)])
+  expect times(with_first(site, 1), 30) == ["0-10", ""]
+}
+
+// These fit in 30 minutes only if the first zone has the first minute.
+fn green_and_beds(priorities: [Priority]) -> Site {
+  with_priorities(on_one_pipe(10, [needs(10, 20, 10, 10), needs(10, 10, 10, 10)]), priorities)
+}
+
+test "a night that only the mark keeps from fitting isn't called impossible" {
+  site = with_first(green_and_beds([5, each(1, 5)]), 1)
+  expect times(site, 30) == ["10-20", "0-10"] and plan(site, 30).verdict == :undecided
+}
+
+test "the mark is set aside if it would cost a more important zone a minute" {
+  site = with_first(green_and_beds([1, 9]), 1)
+  expect times(site, 30) == ["0-10 20-30", "10-20"] and plan(site, 30).verdict == :complete
+  expect times(site, 39) == ["0-10 20-30", "10-20"]
+  expect times(site, 40) == ["10-20 30-40", "0-10"]
+}
+
+test "on a short night, a more important zone waits for the opening run if it can afford to" {
+  zones = [needs(10, 20, 20, 30), needs(10, 30, 30, 0), needs(10, 10, 10, 30)]
+  site = with_priorities(on_one_pipe(10, zones), [1, each(8, 9), 8])
+  expect times(with_first(site, 2), 30) == ["10-30", "", "0-10"]
+}
+
+fn reasons_of(night: Plan) -> List<Reason> {
+  if night.verdict is :impossible(found) { found } else { [] }
+}
+
+fn expect_mark_works(site: Site, window: Window, marked: Size) {
+  (night, unmarked) = (plan(with_first(site, marked), window, 4), plan(site, window, 4))
+  expect rules.check(site, window, night.timetable)
+  expect reasons_of(night) == reasons_of(unmarked)
+
+  zone = site.zones[marked]
+  end = min(min(zone.needs.longest_run, zone.needs.total), window)
+  if end == 0 or route_of(site, zone.pipe).any(at => site.pipes[at].limit < zone.needs.flow) {
+    expect night == unmarked
+  } else if night.timetable[marked].first() != Run { start: 0, end } {
+    expect site.zones.any(other => other.priority < zone.priority) and night == unmarked
+  }
+}
+
+type ShortWindow = Int where 1 <= it <= 90
+
+test "a marked zone opens the night or changes nothing, and the reasons stay the same" (
+  sketch: Sketch,
+  window: ShortWindow,
+  marked: u8,
+) {
+  site = sketch.site()
+  if site.zones.size > 0 {
+    expect_mark_works(site, window, Int(marked) % site.zones.size)
+  }
+}
+
+test "a zone may be marked at any scale, for up to a whole day" (seed: Int, marked: u8) {
+  (site, window) = contested_night(seed)
+  expect_mark_works(with_priorities(site, [2, 1, 3]), window, Int(marked) % site.zones.size)
+}
