@@ -48,6 +48,7 @@ data ZoneEntry {
   longest_run: RunMinutes,
   soak: Minutes,
   priority: Priority = sprinklers.default_priority,
+  first: Bool = false,
 }
 
 JobFile is Json
@@ -65,6 +66,7 @@ pub fn read(source: [u8]) -> Job {
     }
 
     site.add_zone(zone.name, zone.pipe, needs, zone.priority)
+    if zone.first { site.mark_first(zone.name) }
   }
 
   start = minute_of_day(file.window.start)

@@ -39,6 +39,27 @@ test "any other priority is refused, and the message names the field" {
     .starts_with(`"zones[0].priority": `)
 }
 
+fn zone_with_mark(name: Str, first: Str) -> Text {
+  lawn.replace("lawn", name).replace("}", ", \"first\": {first}}")
+}
+
+test "only true marks a zone to go first" {
+  (beds, pots) = (zone_with_mark("beds", "false"), zone_with_mark("pots", "true"))
+  expect read(file(zones: [lawn, beds])).site.first is none
+  expect read(file(zones: [lawn, pots, beds])).site.first == 1
+}
+
+test "any other mark is refused, and the message names the field" {
+  mark = each("null", "0", "1", `"true"`, "[]")
+  expect refusal(file(zones: [zone_with_mark("beds", mark)])).starts_with(`"zones[0].first": `)
+}
+
+test "a second mark is refused, even if one of the zones needs no water" {
+  zones = [zone_with_mark("beds", "true").replace("30", "0"), zone_with_mark("pots", "true")]
+  expect refusal(file(zones: [zones[0], zones[1]]))
+    == `zones "beds" and "pots" are both marked "first", but only one may be`
+}
+
 test "a window may cross midnight, or not" {
   job = read(file())
   expect job.window == 450

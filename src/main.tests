@@ -151,7 +151,13 @@ test "bad input prints no timetable" with scenarios {
 }
 
 // Each zone lists its name, pipe, flow, total, longest run, soak and any priority.
-fn job_file(end: Str, supply: Int, zones: [Str], branches: [(Str, Int)] = []) -> Text {
+fn job_file(
+  end: Str,
+  supply: Int,
+  zones: [Str],
+  branches: [(Str, Int)] = [],
+  start: Str = "22:00",
+) -> Text {
   var pipes: List<Text> = ["\{\"name\": \"main\", \"limit\": {supply}}"]
   for (name, limit) in branches {
     pipes.push("\{\"name\": \"{name}\", \"from\": \"main\", \"limit\": {limit}}")
@@ -167,7 +173,7 @@ fn job_file(end: Str, supply: Int, zones: [Str], branches: [(Str, Int)] = []) ->
     "\{{members.join(", ")}}"
   })
 
-  "\{\"window\": \{\"start\": \"22:00\", \"end\": \"{end}\"}, "
+  "\{\"window\": \{\"start\": \"{start}\", \"end\": \"{end}\"}, "
     + "\"pipes\": [{pipes.join(", ")}], \"zones\": [{entries.join(", ")}]}"
 }
 
@@ -327,6 +333,143 @@ test "a priority of 0 is bad input" with scenarios {
     zones = ["Green, main, 10, 10, 10, 10, 0"]
     input = job_file("22:30", 10, zones)
     stderr = "sprinklers: \"zones[0].priority\": must be 1 to 9\n"
+    expect run_command("", input: input) == CommandResult { exit_code: 2, stderr }
+  })
+}
+
+fn with_mark(job: Str, zone: Str, first: Str = "true") -> Text {
+  job.replace("\"{zone}\",", "\"{zone}\", \"first\": {first},")
+}
+
+test "a marked zone goes before a more important one" with scenarios {
+  with_park(_ => {
+    zones = ["Green, main, 10, 20, 20, 30, 1", "Beds, main, 10, 10, 10, 30, 9"]
+    input = with_mark(job_file("22:30", 10, zones), "Beds")
+    stdout = """
+      On     Off    Min  Zone
+      22:00  22:10   10  Beds
+      22:10  22:30   20  Green
+
+      Every zone is fully watered.
+
+      """
+    expect run_command("", input: input) == CommandResult { exit_code: 0, stdout }
+  })
+}
+
+test "a marked zone's later runs follow its soak pause" with scenarios {
+  with_park(_ => {
+    zones = ["East tee, main, 10, 20, 10, 10", "West tee, main, 10, 20, 10, 10"]
+    input = with_mark(
+      with_mark(job_file("00:20", 10, zones, start: "23:40"), "East tee", "false"),
+      "West tee",
+    )
+    stdout = """
+      On     Off    Min  Zone
+      23:40  23:50   10  West tee
+      23:50  00:00   10  East tee
+      00:00  00:10   10  West tee
+      00:10  00:20   10  East tee
+
+      Every zone is fully watered.
+
+      """
+    expect run_command("", input: input) == CommandResult { exit_code: 0, stdout }
+  })
+}
+
+test "another zone may run beside the opening run, and keeps its place in the list" with scenarios {
+  with_park(_ => {
+    zones = [
+      "Field, main, 10, 30, 30, 60",
+      "Lawn, main, 10, 25, 25, 60",
+      "Beds, main, 10, 5, 10, 60",
+    ]
+    input = with_mark(job_file("22:30", 20, zones), "Beds")
+    stdout = """
+      On     Off    Min  Zone
+      22:00  22:30   30  Field
+      22:00  22:05    5  Beds
+      22:05  22:30   25  Lawn
+
+      Every zone is fully watered.
+
+      """
+    expect run_command("", input: input) == CommandResult { exit_code: 0, stdout }
+  })
+}
+
+test "the opening run isn't trimmed to make the shares even" with scenarios {
+  with_park(_ => {
+    zones = ["Lawn, main, 10, 30, 30, 60", "Beds, main, 10, 20, 20, 60"]
+    input = with_mark(job_file("22:30", 10, zones), "Beds")
+    stdout = """
+      On     Off    Min  Zone
+      22:00  22:20   20  Beds
+      22:20  22:30   10  Lawn
+
+      Left short:
+        "Lawn" by 20 min
+
+      No timetable can fit everything:
+        Pipe "main" carries at most 10, so this much water takes at least 50 min, but the window is 30 min.
+          "Lawn": 30 min at 10
+          "Beds": 20 min at 10
+
+      """
+    expect run_command("", input: input) == CommandResult { exit_code: 3, stdout }
+  })
+}
+
+test "the other zones share what the opening run leaves" with scenarios {
+  with_park(_ => {
+    zones = [
+      "Pitch, main, 10, 60, 60, 60",
+      "Lawn, main, 10, 20, 20, 60",
+      "Beds, main, 10, 20, 20, 60",
+    ]
+    input = with_mark(job_file("23:00", 10, zones), "Beds")
+    stdout = """
+      Priority  Asked  Gets  Zone
+             5     60    30  Pitch
+             5     20    10  Lawn
+             5     20    20  Beds
+
+      """
+    expect run_command("--summary", input: input) == CommandResult { exit_code: 3, stdout }
+  })
+}
+
+test "a marked zone whose total is 0 gets no runs" with scenarios {
+  with_park(_ => {
+    zones = ["Lawn, main, 10, 30, 30, 60", "Spare, main, 10, 0, 10, 0"]
+    input = with_mark(job_file("22:30", 10, zones), "Spare")
+    stdout = """
+      On     Off    Min  Zone
+      22:00  22:30   30  Lawn
+
+      Every zone is fully watered.
+
+      """
+    expect run_command("", input: input) == CommandResult { exit_code: 0, stdout }
+  })
+}
+
+test "two marked zones are bad input" with scenarios {
+  with_park(_ => {
+    zones = ["Lawn, main, 10, 10, 10, 10", "Beds, main, 10, 10, 10, 10"]
+    input = with_mark(with_mark(job_file("22:30", 20, zones), "Lawn"), "Beds")
+    stderr =
+      `sprinklers: zones "Lawn" and "Beds" are both marked "first", but only one may be` + "\n"
+    expect run_command("", input: input) == CommandResult { exit_code: 2, stderr }
+  })
+}
+
+test "a mark that's neither true nor false is bad input" with scenarios {
+  with_park(_ => {
+    zones = ["Lawn, main, 10, 10, 10, 10"]
+    input = with_mark(job_file("22:30", 10, zones), "Lawn", `"yes"`)
+    stderr = "sprinklers: \"zones[0].first\": must be true or false\n"
     expect run_command("", input: input) == CommandResult { exit_code: 2, stderr }
   })
 }
