@@ -27,7 +27,7 @@ Rules 1 to 7 hold for zones of every priority, and rules 1 to 8 whichever zone i
 - A zone whose total is 0 gets no runs, and never makes a job impossible. A pipe whose limit is 0 is closed.
 - On a short night, a less important zone may get nothing. It may also run earlier in the night than a more important one.
 - A marked zone that overloads a pipe by itself gets no runs (rule 1).
-- More important zones' runs are moved to make room for the opening run. If the planner finds no way to do that without costing one of them a minute, the job is planned just as if no zone were marked (rule 8). That search has its own count of attempts.
+- More important zones' runs are moved to make room for the opening run. If the planner finds no way to do that without costing one of them a minute, the job is planned just as if no zone were marked (rule 8). That search gets twice as many attempts as sharing does.
 - The opening run may take minutes from zones of its own priority or a less important one, even on a night that would fit without it. That night is undecided, not impossible.
 - The attempts at sharing may happen to water everything, and the verdict is then that the night fits.
 - A zone that's impossible by itself is left out of the reasons about its pipes, and each pipe gets at most one reason. So mending the reasons given may bring up another.

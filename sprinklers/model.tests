@@ -2,8 +2,8 @@
 // The search is written from the spec, and calls none of the planner's code.
 
 import random
-import ./samples { needs, with_priorities }
-import ./sprinklers { Flow, Priority, Site, plan }
+import ./samples { needs, with_first, with_priorities }
+import ./sprinklers { Flow, Priority, Run, Site, plan }
 
 // `running` and `resting` count the minutes that the zone has been on, or still has to stay off.
 data Valve { left: Int, running: Int = 0, resting: Int = 0 }
@@ -21,10 +21,14 @@ fn endings(site: Site, window: Int) -> Set<List<Valve>> {
     .filter(open => not overloads(site, open))
 
   var states = Set.of([site.zones.map(zone => Valve { left: zone.needs.total })])
-  for _ in 0..window {
+  for minute in 0..window {
     var next = Set<List<Valve>>()
     for state in states {
       for open in choices {
+        if site.first is some(at) and minute < opening_minutes(site, at, window) and not open[at] {
+          continue
+        }
+
         if after_a_minute(site, state, open) is some(valves) { next.add(valves) }
       }
     }
@@ -33,6 +37,10 @@ fn endings(site: Site, window: Int) -> Set<List<Valve>> {
   }
 
   states
+}
+
+fn opening_minutes(site: Site, at: Size, window: Int) -> Int {
+  min(min(site.zones[at].needs.longest_run, site.zones[at].needs.total), window)
 }
 
 fn overloads(site: Site, open: [Bool]) -> Bool {
@@ -149,4 +157,36 @@ test "a short night is usually shared as fairly as any timetable could share it"
 
   // These are today's counts too.
   expect short == 269 and fairest >= 262 and smallest_is_best >= 267
+}
+
+test "a mark is set aside only if no timetable has room for its opening run" {
+  set_time_limit(120s)
+
+  var opened = 0, clashes = 0, missed = 0
+  for seed in 0..400 {
+    (unmarked, window) = (with_priorities(tiny_site(seed), [3, 1, 2, 2]), 4 + seed % 6)
+    floors =
+      plan(unmarked.down_to(2), window).timetable.map(runs => runs.sum(run => run.end - run.start))
+    site = with_first(unmarked, 0)
+    has_room = endings(site, window).any(state => {
+      List
+        .filled_by(
+          floors.size,
+          at => site.zones[at + 1].needs.total - state[at + 1].left - floors[at],
+        )
+        .all(gain => gain >= 0)
+    })
+
+    if plan(site, window).timetable[0].first()
+        == Run { start: 0, end: opening_minutes(site, 0, window) } {
+      expect has_room
+      opened += 1
+    } else if has_room {
+      missed += 1
+    } else {
+      clashes += 1
+    }
+  }
+
+  expect missed == 0 and opened == 313 and clashes == 87
 }

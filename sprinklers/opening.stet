@@ -1,8 +1,10 @@
 // Makes room for the marked zone's opening run among zones that are more important than it.
 
+import random
 import ./dispatch { Aim }
 import ./rules { Run, Window }
-import ./search
+import ./search { Attempts }
+import ./sharing
 import ./site { Priority, Site }
 
 // `served` has the runs of the zones that are more important than `priority`. If the marked zone is
@@ -11,6 +13,7 @@ import ./site { Priority, Site }
 pub fn make_room(
   site: Site,
   window: Window,
+  attempts: Attempts,
   priority: Priority,
   take served: List<List<Run>>,
 ) -> List<List<Run>>? {
@@ -18,13 +21,45 @@ pub fn make_room(
 
   if not (site.first is some(marked) and site.zones[marked].priority == priority) { return served }
 
+  // Keeping some of the runs suits crowded branches, and moving them all suits a crowded supply.
+  var timetable = try (move_runs(site, window, attempts, served, keeps_some: true)
+    else move_runs(site, window, attempts, served, keeps_some: false))
+  for at, edit runs in timetable {
+    if site.zones[at].priority >= priority { runs.clear() }
+  }
+
+  timetable
+}
+
+// Looks for a timetable that gives each zone as many minutes as `served` does. With `keeps_some`,
+// the first attempt offers every zone the runs that it had, and later ones do so for zones drawn at
+// random.
+fn move_runs(
+  site: Site,
+  window: Window,
+  attempts: Attempts,
+  served: [List<Run>],
+  keeps_some: Bool,
+) -> List<List<Run>>? {
+  proved require served.size == site.zones.size and rules.is_countable(served)
+
   (goals, floors) = (dispatch.goals(site, window), rules.minutes_by_zone(served))
-  aims = List.filled_by(served.size, at => Aim { target: floors[at], kept: served[at] })
-  timetable = dispatch.dispatch(site, window, goals, aims)
-  if not search.gives(timetable, floors) { return none }
-  List.filled_by(served.size, at => if site.zones[at].priority < priority {
-    timetable[at]
-  } else {
-    []
-  })
+  var aims = floors.map(target => Aim { target }), rng = random.new(1)
+  for attempt in 0..sharing.affordable(attempts, site, window) {
+    if keeps_some {
+      percent = if attempt == 0 { 100 } else { rng.below(100) }
+      for at, edit aim in aims {
+        aim.kept = if rng.below(100) < percent { served[at] } else { [] }
+      }
+    }
+
+    timetable = dispatch.dispatch(site, window, goals, aims)
+    if search.gives(timetable, floors) { return timetable }
+
+    for at, minutes in rules.minutes_by_zone(timetable) {
+      search.update_boost(edit aims[at], max(floors[at] - minutes, 0), edit rng)
+    }
+  }
+
+  none
 }

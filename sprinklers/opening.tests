@@ -1,5 +1,5 @@
 import ./samples {
-  Sketch, contested_night, needs, on_one_pipe, route_of, with_first, with_priorities,
+  Sketch, contested_night, golf_course, needs, on_one_pipe, route_of, with_first, with_priorities,
 }
 import ./sprinklers { Plan, Reason, plan }
 
@@ -45,6 +45,18 @@ test "on a short night, a more important zone waits for the opening run if it ca
   zones = [needs(10, 20, 20, 30), needs(10, 30, 30, 0), needs(10, 10, 10, 30)]
   site = with_priorities(on_one_pipe(10, zones), [1, each(8, 9), 8])
   expect times(with_first(site, 2), 30) == ["10-30", "", "0-10"]
+}
+
+test "on the course, a rough goes first though the fairways are short, and they lose nothing" {
+  set_time_limit(120s)
+
+  course = with_priorities(golf_course(), [1, 2, 3, 3, 3, 4])
+  rough = each(5, 107)
+  timetable = plan(with_first(course, rough), 480).timetable
+  expect timetable[rough].first() == Run { start: 0, end: 15 }
+  for at, minutes in rules.minutes_by_zone(plan(course.down_to(3), 480).timetable) {
+    expect rules.minutes_watered(timetable[at / 5 * 6 + at % 5]) >= minutes
+  }
 }
 
 fn reasons_of(night: Plan) -> List<Reason> {

@@ -72,7 +72,7 @@ fn serve_in_turn(
       fits[at]
     } else {
       served = with_empty_rows(job, priority, timetable)
-      moved = try opening.make_room(job, window, priority, served)
+      moved = try opening.make_room(job, window, attempts, priority, served)
       sharing.share_out(job, window, attempts, priority, moved, fits[at])
     }
   }

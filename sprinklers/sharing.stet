@@ -74,7 +74,7 @@ pub fn share_out(
 
 // An attempt's time grows with the zones and the window, so a large job gets fewer, down to a
 // tenth.
-fn affordable(attempts: Attempts, site: Site, window: Window) -> Attempts {
+pub fn affordable(attempts: Attempts, site: Site, window: Window) -> Attempts {
   attempts.ceil_div(site.zones.size.ceil_div(200_000 / window).clamp(1, 10))
 }
 
