@@ -8,8 +8,15 @@ import ./rules { NightMinutes, Run, Window }
 import ./shares
 import ./site { FlowUnits, Site, Watering }
 
-// The minutes that a zone is to get. If it's settled, they aren't trimmed to fit a budget.
-pub data Portion { flow: FlowUnits, goal: NightMinutes, minutes: NightMinutes, is_settled: Bool }
+// The minutes that a zone is to get. If it's settled, they aren't trimmed to fit a budget. Nor
+// are those of its `opening` run.
+pub data Portion {
+  flow: FlowUnits,
+  goal: NightMinutes,
+  minutes: NightMinutes,
+  is_settled: Bool,
+  opening: NightMinutes = 0,
+}
 
 // `zones` are all those that the pipe feeds.
 pub type Budget { zones: List<Size>, limit: FlowUnits, water: Water }
@@ -122,7 +129,11 @@ fn Budget.water_at(self, portions: [Portion], level: Level) -> i128 {
 
 // Returns the zone's minutes if its share stopped growing once it reached the level.
 fn Portion.minutes_at(self, level: Level) -> NightMinutes {
-  if @is_settled { @minutes } else { min(@minutes, (@goal * level).ceil_div(levels)) }
+  if @is_settled {
+    @minutes
+  } else {
+    min(@minutes, max(@opening, (@goal * level).ceil_div(levels)))
+  }
 }
 
 // Learns from an attempt at the targets, which gave this timetable. A pipe that held zones up loses

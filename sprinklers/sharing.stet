@@ -147,6 +147,11 @@ fn Round.portions(self) -> List<Portion> {
       goal: @goals[at],
       minutes: if is_settled { @floors[at] } else { @goals[at] },
       is_settled,
+      opening: if @site.first == at {
+        min(@goals[at], @site.zones[at].needs.longest_run)
+      } else {
+        0
+      },
     }
   })
 }

@@ -1,5 +1,5 @@
 import random
-import ./samples { golf_course, needs, on_one_pipe, with_priorities }
+import ./samples { golf_course, needs, on_one_pipe, with_first, with_priorities }
 import ./sprinklers { Flow, plan }
 
 fn minutes(site: Site, window: Window, attempts: Attempts = 200) -> List<NightMinutes> {
@@ -45,6 +45,17 @@ test "a more important zone's runs are moved, if that leaves more for the zones 
 test "small zones share the gap that large ones leave, at a larger share" {
   (large, small) = (needs(9, 60, 60, 60), needs(1, 40, 40, 60))
   expect minutes(on_one_pipe(10, [large, large, small, small]), 60) == [30, 30, 30, 30]
+}
+
+test "the others share what the opening run leaves, from the first attempt" {
+  zones = [60, 120, 180, 200].map(total => needs(10, total, total, 500))
+  expect minutes(with_first(on_one_pipe(10, zones), 3), 260, attempts: each(1, 200))
+    == [10, 20, 30, 200]
+}
+
+test "a marked zone's later runs are shared as usual" {
+  zones = [needs(10, 40, 40, 0), needs(10, 40, 10, 1)]
+  expect minutes(with_first(on_one_pipe(10, zones), 1), 60) == [30, 30]
 }
 
 // Returns the fairest minutes for zones that run one at a time, by giving out a minute at a time.
