@@ -23,7 +23,7 @@ pub type Boost = Int where 0 <= it <= 15_000
 
 // The order in which zones are offered water. A run is only cut short for a zone that has run out
 // of time, since every cut costs a soak pause.
-type Urgency = opening | kept | must_continue | must_start | running | waiting | past_target
+type Urgency = kept | must_continue | must_start | running | waiting | past_target
 
 type Readiness = may_continue | may_start
 
@@ -116,17 +116,22 @@ fn requests_at(
 
     readiness = progress[at].readiness(zone.needs, minute) else continue
     had = goals[at] - progress[at].left
-    place = if site.first == at and minute < zone.needs.longest_run {
-      Urgency.opening.place(0)
-    } else {
-      aims[at].place_in_line(zone, readiness, had, goals[at], minute, window)
-    }
-
+    place = aims[at].place_in_line(zone, readiness, had, goals[at], minute, window)
     requests.push(Request { zone: at, place })
   }
 
   requests.sort_by_int(request => request.place)
+  if site.first is some(marked) and minute < site.zones[marked].needs.longest_run {
+    move_to_front(edit requests, marked)
+  }
+
   requests
+}
+
+fn move_to_front(edit requests: List<Request>, zone: Size) {
+  turn = requests.find_where(request => request.zone == zone) else return
+  moved = requests.remove(turn)
+  requests.insert(0, moved)
 }
 
 // Returns a zone's place in line, once it has `had` some minutes. Of zones that are equally urgent,
