@@ -5,7 +5,8 @@
 import ./layout as layouts { Layout }
 import ./reasons
 import ./rules {
-  NightMinutes, Run, Window, feeds, is_running, is_safe, respects_zone, watered, withholds_nothing,
+  NightMinutes, Run, Window, feeds, is_running, is_safe, is_too_large, respects_zone, watered,
+  withholds_nothing,
 }
 import ./site { Site, Watering, Zone }
 
@@ -58,12 +59,6 @@ pub spec fn goal_of(site: Site, window: Window, zone: Zone) -> Int {
   if is_too_large(site, zone) { 0 } else { min(zone.needs.total, zone.needs.most_in(window)) }
 }
 
-pub spec fn is_too_large(site: Site, zone: Zone) -> Bool {
-  any at, pipe in site.pipes {
-    feeds(site.pipes, at, zone.pipe) and zone.needs.flow > pipe.limit
-  }
-}
-
 pub fn dispatch(site: Site, window: Window, goals: [NightMinutes], aims: [Aim]) -> List<List<Run>> {
   proved require are_goals(site, window, goals) and aims.size == site.zones.size
   claim never panics
@@ -75,11 +70,13 @@ pub fn dispatch(site: Site, window: Window, goals: [NightMinutes], aims: [Aim]) 
   for minute in 0..window {
     invariant is_on_course(site, minute, goals, progress)
     invariant withholds_nothing(site, minute, timetable_of(progress))
+    invariant rules.has_opening_run(site, minute, timetable_of(progress))
 
     spec before = progress
     is_on = grant(site, layout, requests_at(site, window, minute, goals, progress, aims))
     water_zones(edit progress, is_on, minute)
     proof stays_on_course(site, minute, goals, before, progress, is_on)
+    proof extends_opening_run(site, window, minute, goals, before, progress, is_on)
     proof still_withholds_nothing(site, window, minute, goals, before, progress, is_on)
   }
 
@@ -107,6 +104,10 @@ fn requests_at(
 
   claim every request in result {
     progress[request.zone].may_run(site.zones[request.zone].needs, minute)
+  }
+
+  claim if site.first is some(marked) and is_opening(site, progress, marked, minute) {
+    result.size > 0 and result[0].zone == marked
   }
 
   var requests = List<Request>()
@@ -183,12 +184,20 @@ fn grant(site: Site, layout: Layout, requests: [Request]) -> List<Bool> {
   }
 
   claim every request in requests { is_settled(site, result, request.zone) }
+  claim if requests.size > 0 {
+    result[requests[0].zone] or is_too_large(site, site.zones[requests[0].zone])
+  }
 
   var is_on = List.filled(site.zones.size, false), spare = layout.empty_pipes(site)
   for turn, request in requests {
     invariant is_on.size == site.zones.size and is_spare(site, layout, is_on, spare)
     invariant every earlier in 0..turn { is_settled(site, is_on, requests[earlier].zone) }
     invariant every later in turn..requests.size { not is_on[requests[later].zone] }
+    invariant if turn == 0 {
+      every at, pipe in site.pipes { layout.spare_in(spare, at) == pipe.limit.units }
+    } else {
+      is_on[requests[0].zone] or is_too_large(site, site.zones[requests[0].zone])
+    }
 
     zone = site.zones[request.zone]
     if layout.has_room(site, zone, spare) {

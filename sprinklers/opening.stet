@@ -18,6 +18,19 @@ pub fn make_room(
   take served: List<List<Run>>,
 ) -> List<List<Run>>? {
   proved require served.size == site.zones.size and rules.is_countable(served)
+  claim never panics
+  claim terminates
+  claim if result is some(moved) {
+    moved.size == site.zones.size and rules.is_countable(moved) and every at, zone in site.zones {
+      if zone.priority < priority { rules.watered(moved[at]) >= rules.watered(served[at]) }
+    }
+  }
+
+  claim if result is none {
+    site.first is some(marked)
+      and site.zones[marked].priority == priority
+      and any runs in served { runs.size > 0 }
+  }
 
   if not (site.first is some(marked) and site.zones[marked].priority == priority) { return served }
 
@@ -42,10 +55,20 @@ fn move_runs(
   keeps_some: Bool,
 ) -> List<List<Run>>? {
   proved require served.size == site.zones.size and rules.is_countable(served)
+  claim never panics
+  claim if result is some(moved) {
+    rules.is_sound(site, window, moved)
+      and every at, runs in served { rules.watered(moved[at]) >= rules.watered(runs) }
+  } else {
+    any runs in served { runs.size > 0 }
+  }
 
   (goals, floors) = (dispatch.goals(site, window), rules.minutes_by_zone(served))
   var aims = floors.map(target => Aim { target }), rng = random.new(1)
   for attempt in 0..sharing.affordable(attempts, site, window) {
+    invariant aims.size == site.zones.size
+    invariant attempt == 0 or any runs in served { runs.size > 0 }
+
     if keeps_some {
       percent = if attempt == 0 { 100 } else { rng.below(100) }
       for at, edit aim in aims {

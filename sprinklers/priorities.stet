@@ -23,7 +23,9 @@ pub fn serve(
   proved require rules.is_sound(site, window, nearest)
   claim never panics
   claim terminates
-  claim rules.is_sound(site, window, result)
+  claim rules.is_safe(site, window, result) and rules.withholds_nothing(site, window, result)
+  claim rules.is_countable(result)
+  claim rules.has_opening_run(site, window, result) or site.outranks_first()
 
   if serve_in_turn(site, window, attempts, nearest) is some(timetable) { return timetable }
 
@@ -42,7 +44,11 @@ fn serve_in_turn(
   proved require rules.is_sound(site, window, nearest)
   claim never panics
   claim terminates
-  claim if result is some(timetable) { rules.is_sound(site, window, timetable) }
+  claim if result is some(timetable) {
+    rules.is_sound(site, window, timetable)
+  } else {
+    site.outranks_first()
+  }
 
   if search.gives(nearest, dispatch.goals(site, window)) { return copy nearest }
 
@@ -104,6 +110,7 @@ fn with_empty_rows(site: Site, priority: Priority, timetable: [List<Run>]) -> Li
   proved require timetable.size == site.zones.count(zone => zone.priority < priority)
   proved require rules.is_countable(timetable)
   claim result.size == site.zones.size and rules.is_countable(result)
+  claim every at, runs in result { runs.is_empty() or site.zones[at].priority < priority }
 
   var rows = List<List<Run>>(), next = 0
   for at, zone in site.zones {

@@ -107,6 +107,25 @@ pub spec fn is_crowded_out(site: Site, timetable: [List<Run>], zone: Zone, minut
   }
 }
 
+// The marked zone's first run starts with the window, and lasts for its longest run, its total or
+// the window, whichever is least. A zone that overloads a pipe by itself can't run at all.
+pub spec fn has_opening_run(site: Site, window: Int, timetable: [List<Run>]) -> Bool {
+  marked = site.first else return true
+  zone = site.zones[marked]
+  end = min(min(zone.needs.longest_run, zone.needs.total), window)
+  if end <= 0 or is_too_large(site, zone) { return true }
+  marked < timetable.size
+    and timetable[marked].first() is some(run)
+    and run.start == 0
+    and run.end == end
+}
+
+pub spec fn is_too_large(site: Site, zone: Zone) -> Bool {
+  any at, pipe in site.pipes {
+    feeds(site.pipes, at, zone.pipe) and zone.needs.flow > pipe.limit
+  }
+}
+
 // Checks that any timetable is safe, so that tests can try the rules themselves.
 pub fn check(site: Site, window: Window, timetable: [List<Run>]) -> Bool {
   claim result == is_safe(site, window, timetable)
@@ -156,6 +175,7 @@ pub spec fn is_countable(timetable: [List<Run>]) -> Bool {
 pub spec fn is_sound(site: Site, window: Int, timetable: [List<Run>]) -> Bool {
   is_safe(site, window, timetable)
     and withholds_nothing(site, window, timetable)
+    and has_opening_run(site, window, timetable)
     and is_countable(timetable)
 }
 

@@ -82,6 +82,11 @@ spec fn Site.has_zone(self, name: Str) -> Bool {
   any zone in @zones { zone.name == name }
 }
 
+// Some zone is more important than the marked one.
+pub spec fn Site.outranks_first(self) -> Bool {
+  @first is some(marked) and any zone in @zones { zone.priority < @zones[marked].priority }
+}
+
 pub type SiteError = unknown_pipe(Text) | duplicate_pipe(Text) | duplicate_zone(Text)
 
 pub SiteError is Shown {
@@ -189,6 +194,9 @@ pub fn Site.unmarked(self) -> Site { Site { ..self, first: none } }
 pub fn Site.down_to(self, priority: Priority) -> Site {
   claim result.pipes == @pipes and result.zones == @zones.filter(zone => zone.priority <= priority)
   claim if every zone in @zones { zone.priority <= priority } { identical(result, self) }
+  claim if result.first is some(at) {
+    @first is some(marked) and result.zones[at] == @zones[marked]
+  }
 
   if @zones.all(zone => zone.priority <= priority) { return self }
   zones = @zones.filter(zone => zone.priority <= priority)

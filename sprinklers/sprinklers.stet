@@ -58,6 +58,7 @@ pub fn plan(site: Site, window: Window, attempts: Attempts = default_attempts) -
   claim terminates
   claim rules.is_safe(site, window, result.timetable)
   claim rules.withholds_nothing(site, window, result.timetable)
+  claim rules.has_opening_run(site, window, result.timetable) or site.outranks_first()
   claim lists_shortfalls(site, result.timetable, result.shortfalls)
   claim adds_up(site, result.timetable, result.shortfalls)
   claim is_by_priority(result.shortfalls)

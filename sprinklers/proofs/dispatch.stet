@@ -216,3 +216,30 @@ proof fn still_withholds_nothing(
     }
   }
 }
+
+spec fn is_opening(site: Site, progress: [Progress], marked: Size, minute: Int) -> Bool {
+  marked < site.zones.size
+    and marked < progress.size
+    and minute < site.zones[marked].needs.longest_run
+    and progress[marked].may_run(site.zones[marked].needs, minute)
+}
+
+proof fn extends_opening_run(
+  site: Site,
+  window: Window,
+  minute: Int,
+  goals: [NightMinutes],
+  before: [Progress],
+  after: [Progress],
+  is_on: [Bool],
+) {
+  require 0 <= minute < window, are_goals(site, window, goals)
+  require is_on_course(site, minute, goals, before), is_on_course(site, minute + 1, goals, after)
+  require all_follow(before, after, is_on, minute)
+  require if site.first is some(marked) and is_opening(site, before, marked, minute) {
+    is_on[marked] or is_too_large(site, site.zones[marked])
+  }
+
+  require rules.has_opening_run(site, minute, timetable_of(before))
+  claim rules.has_opening_run(site, minute + 1, timetable_of(after))
+}
