@@ -61,6 +61,10 @@ def with_priorities(job, priorities):
     return {**job, "zones": [{**zone, "priority": each} for zone, each in zip(job["zones"], cycle(priorities))]}
 
 
+def with_first(job, name):
+    return {**job, "zones": [{**zone, "first": zone["name"] == name} for zone in job["zones"]]}
+
+
 def by_priority(job):
     return sorted(job["zones"], key=lambda zone: zone.get("priority", 5))
 
@@ -187,7 +191,7 @@ def check_reasons(job, output):
     return kinds
 
 
-def run(label, job, exit_code, reasons=(), most_seconds=math.inf):
+def run(label, job, exit_code, reasons=(), most_seconds=math.inf, opening=None):
     """Returns the minutes that each zone gets."""
     with open("job.json", "w") as file:
         json.dump(job, file)
@@ -197,6 +201,7 @@ def run(label, job, exit_code, reasons=(), most_seconds=math.inf):
     print(f"{label}: {seconds:.1f} s")
     assert seconds < most_seconds
     assert result.returncode == exit_code, (result.returncode, result.stderr, result.stdout[-500:])
+    assert opening is None or opening in result.stdout.splitlines(), opening
     watered = check_timetable(job, result.stdout)
     kinds = check_reasons(job, result.stdout)
     assert kinds == set(reasons), kinds
@@ -218,9 +223,17 @@ def run_short_night(label, job, reasons, most_seconds):
 def run_four_priorities():
     job = with_priorities(make_job(2_000, 900, "06:00"), [3, 1, 4, 2])
     watered = run_short_night("2,000 zones in four priorities", job, ["water"], most_seconds=60)
+    marked = run("the same with one of the last marked", with_first(job, "zone 2"), 3, ["water"], most_seconds=60)
     without_last = {**job, "zones": [zone for zone in job["zones"] if zone["priority"] < 4]}
     for name, minutes in run("the same without the last", without_last, exit_code=3, reasons=["water"]).items():
-        assert watered[name] >= minutes, name
+        assert watered[name] >= minutes and marked[name] >= minutes, name
+
+
+def run_opening_runs():
+    largest = with_first(make_job(20_000, 30_000, "20:59"), "zone 2")
+    run("20,000 zones with one marked", largest, exit_code=0, opening="21:00  21:06    6  zone 2")
+    short = with_first(with_priorities(make_job(2_000, 1_500, "06:00"), [3, 1, 4, 2]), "zone 2")
+    run("2,000 zones that make room for one of the last", short, 3, ["water"], 60, opening="21:00  21:18   18  zone 2")
 
 
 def run_with_unwritable_output(job):
@@ -240,4 +253,5 @@ run("too many turns at the start", make_early_rush(29), exit_code=3, reasons=["e
 run_short_night("the course", with_priorities(make_course(), [1, 2, 3, 3, 3, 4]), ["water"], most_seconds=5)
 run_short_night("the course with no priorities", make_course(), ["water"], most_seconds=5)
 run_four_priorities()
+run_opening_runs()
 run_with_unwritable_output(make_early_rush(60))
