@@ -26,7 +26,7 @@ A job file is JSON, like [examples/park.json](examples/park.json). With no file,
 |-|-|
 | `window` | `start` and `end`, as HH:MM. It may cross midnight. |
 | `pipes` | Each one's `name`, its flow `limit`, and the pipe that it branches `from`, in any order. The supply is the one pipe with no `from`. |
-| `zones` | Each one's `name`, `pipe` and `flow`, and its `total`, `longest_run` and `soak` in whole minutes. It may have a `priority`, from 1 (most important) to 9, which is otherwise 5. |
+| `zones` | Each one's `name`, `pipe` and `flow`, and its `total`, `longest_run` and `soak` in whole minutes. It may have a `priority`, from 1 (most important) to 9, which is otherwise 5. One zone may have `"first": true`, to [come on when the window opens](#letting-one-zone-go-first). |
 
 Flows are in any one unit, with up to three decimal places. No number may be above a million.
 
@@ -86,6 +86,35 @@ Priorities make no difference to a night that fits. On one that doesn't:
 
 **It doesn't always find the fairest timetable.** It keeps the fairest of those that it tries, and `--attempts N` tries more. Verdicts, reasons and exit codes are about the whole job, whatever the priorities.
 
+## Letting one zone go first
+
+To see a zone run before you go home, give it `"first": true`. Left out or `false`, it isn't marked. Any other value is bad input, and so is a job that marks two zones.
+
+    sed 's/"Rose beds",/"Rose beds", "first": true,/' examples/park.json | tmp/sprinklers
+
+```
+On     Off    Min  Zone
+23:00  23:12   12  Rose beds
+23:00  23:15   15  Pitch
+23:15  23:25   10  Bowling green
+23:30  23:55   25  Pitch
+23:32  23:44   12  Rose beds
+23:55  00:05   10  Bowling green
+00:10  00:20   10  Pitch
+00:35  00:45   10  Bowling green
+
+Every zone is fully watered.
+```
+
+The marked zone's first run starts in the window's first minute. It lasts for the zone's longest run, its total or the window, whichever is least, and isn't trimmed to make the shares even. It counts toward the total, and the full soak pause follows it. The rest of the night is planned around it as usual.
+
+That can leave zones short on a night that would fit without the mark. The exit code is then 1, since the mark is never a reason to call a job impossible.
+
+**Check the top of the timetable before you wait,** because a marked zone doesn't always go first:
+
+- It gets no runs if its total is 0, or if it overloads a pipe by itself.
+- It never takes a minute from a more important zone. The planner tries to move those zones' runs out of its way. If it finds no room, you get the plan that you would with no mark. To be sure of the opening run, make the zone as important as any other for that night.
+
 ## The library
 
 Copy the folder sprinklers/ into your project, and add the line `folder sprinklers restricted` to your package.stet. [examples/demo.stet](examples/demo.stet) is a whole program that uses it.
@@ -104,7 +133,7 @@ fn main() {
 }
 ```
 
-`add_zone` also takes a priority, as in `priority: 1`, which is 5 if it's left out.
+`add_zone` also takes a priority, as in `priority: 1`, which is 5 if it's left out. `site.mark_first("green")` marks a zone to go first, and fails with a `MarkError` if there's no such zone or another is marked already.
 
 `plan.verdict` is `complete`, `undecided` or `impossible` with its reasons, and `sprinklers.explain` puts a reason into words. There are four kinds:
 
@@ -117,17 +146,18 @@ The last two may be about just the first part of the night, when soak pauses for
 
 The planner goes through the night a minute at a time, and gives the water to the zones with the least time to spare. If some are left short, it tries again in their favor. A night of 2,000 zones takes well under a second if the first attempt fits, and about 10 seconds if all 200 are needed. That can double or triple if they're spread along a mainline of thousands of pipes.
 
-If the night still doesn't fit, it adds the zones a priority at a time. It gives each zone a fair target from the water that its pipes can carry, and corrects the targets after each attempt. A course of 108 zones takes about a second, and an overcrowded night of 2,000 zones in four priorities under 10 seconds. The slowest such job that was tried took 48 seconds on four cores: it had a 24-hour window, and needed every attempt at every priority.
+If the night still doesn't fit, it adds the zones a priority at a time. It gives each zone a fair target from the water that its pipes can carry, and corrects the targets after each attempt. A course of 108 zones takes about a second, and an overcrowded night of 2,000 zones in four priorities under 10 seconds. The slowest such job that was tried took 48 seconds on four cores: it had a 24-hour window, and needed every attempt at every priority. A job whose mark is set aside is planned twice, and takes two or three times as long: 13 seconds for that overcrowded night, and 86 for the slowest that was tried.
 
 ## How sure it is
 
 **Proved,** for every site and window, and for zones of every priority:
 - No pipe is overloaded at any instant, no pause is shortened, no run is stretched, no zone is overwatered, and nothing runs outside the window.
 - A zone that's left short was never off in a minute when it was free to run and its pipes had room. That doesn't make the timetable the best one, since moving other runs might fit more.
+- If no zone is more important than the marked one, and it doesn't overload a pipe by itself, it gets its whole opening run from the first minute. The other rules here hold whichever zone is marked, so that run counts toward the total and has its full pause.
 - `plan` always ends, and never panics unless the check on its reasons, below, fails.
 - The zones left short are exactly those that are named, once each, with their missing minutes and the most important first. The minutes watered and missing add up to those that you asked for. The verdict is `complete` exactly when none are missing.
 - `explain` accepts every reason that `plan` gives, refuses any reason if the job can be done, and never panics.
-- A site's pipes form one tree, and each pipe and zone is attached to the pipe that you named. No two pipes share a name, nor do two zones. One is refused only if its name is taken or its pipe is unknown.
+- A site's pipes form one tree, and each pipe and zone is attached to the pipe that you named. No two pipes share a name, nor do two zones. One is refused only if its name is taken or its pipe is unknown. The mark goes to the zone that you named, and is refused only if that's unknown or another is marked.
 
 The proofs stop at the values that the library returns. They cover no text.
 
@@ -135,8 +165,10 @@ The proofs stop at the values that the library returns. They cover no text.
 - If the job is called impossible, there's at least one reason, and each reason rules out every timetable in whole minutes. The search for reasons only proposes, and `plan` would panic rather than return a false one.
 
 **Only tested:**
-- That no zone loses a minute to less important ones. Generated jobs are planned again with each number of priorities left out, and compared. The search starts from a timetable that repeats the more important zones' runs, which is tested on generated sites too.
+- That no zone loses a minute to less important ones. Generated jobs, with and without a mark, are planned again with each number of priorities left out, and compared. The search starts from a timetable that repeats the more important zones' runs, which is tested on generated sites too.
 - That a night which fits keeps the timetable that it had before there were priorities. It's compared with a record of 28 tight nights.
+- That a marked zone goes before more important ones when there's room. On 400 tiny sites that were also searched in full, it did on all 313 that had room, and a rough goes first on the course. On larger sites whose more important zones are short already, the planner sometimes misses room that exists.
+- That the reasons are the same with a mark as without, and that a mark which is set aside changes nothing. Both are tried on generated sites. That a job with no mark keeps its output rests on the tests' recorded timetables.
 - How fair the shares are. On 269 tiny short nights that were also searched in full, the plan was the fairest possible for 262. On the 108-zone course in the tests, every green and tee gets its total and every fairway at least 27 of its 30 minutes. With no priorities, every zone there gets at least three quarters.
 - That the planner fits everything, or finds a reason, when it could. It doesn't always, and a longer window can even do worse than a shorter one. On 600 tiny sites that were also searched in full, it missed a timetable for 2 and a reason for 11, and said `undecided`. It fits at least 38 of 40 larger nights that were packed tight.
 - That the search for reasons never proposes a false one, which would leave you with no plan. It's tried on generated sites with flows of any size, closed pipes and windows of up to a day.
