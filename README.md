@@ -173,7 +173,7 @@ The proofs stop at the values that the library returns. They cover no text.
 - That the planner fits everything, or finds a reason, when it could. It doesn't always, and a longer window can even do worse than a shorter one. On 600 tiny sites that were also searched in full, it missed a timetable for 2 and a reason for 11, and said `undecided`. It fits at least 38 of 40 larger nights that were packed tight.
 - That the search for reasons never proposes a false one, which would leave you with no plan. It's tried on generated sites with flows of any size, closed pipes and windows of up to a day.
 - The words and figures of an explanation. On 400 generated nights, each name and figure is compared with a slow count. The division that rounds the minutes up is proved, but what's divided is only tested.
-- The speed. test/run.py times the course and a short night of 2,000 zones, and test/speed.py compares long mainlines and other deep trees with short pipes.
+- The speed. test/run.py times the course and a short night of 2,000 zones, test/first.py times such nights with a mark, and test/speed.py compares long mainlines and other deep trees with short pipes.
 - Reading the job file, the printed timetable and its clock times, the summary, and that zones of one priority are listed in the file's order. test/run.py checks the printed timetables of sites with up to 20,000 zones, and works each printed reason out again from the job file.
 
 [NOTES.md](NOTES.md) has the rules that must always hold, and the smaller ones.

@@ -61,10 +61,6 @@ def with_priorities(job, priorities):
     return {**job, "zones": [{**zone, "priority": each} for zone, each in zip(job["zones"], cycle(priorities))]}
 
 
-def with_first(job, name):
-    return {**job, "zones": [{**zone, "first": zone["name"] == name} for zone in job["zones"]]}
-
-
 def by_priority(job):
     return sorted(job["zones"], key=lambda zone: zone.get("priority", 5))
 
@@ -223,17 +219,9 @@ def run_short_night(label, job, reasons, most_seconds):
 def run_four_priorities():
     job = with_priorities(make_job(2_000, 900, "06:00"), [3, 1, 4, 2])
     watered = run_short_night("2,000 zones in four priorities", job, ["water"], most_seconds=60)
-    marked = run("the same with one of the last marked", with_first(job, "zone 2"), 3, ["water"], most_seconds=60)
     without_last = {**job, "zones": [zone for zone in job["zones"] if zone["priority"] < 4]}
     for name, minutes in run("the same without the last", without_last, exit_code=3, reasons=["water"]).items():
-        assert watered[name] >= minutes and marked[name] >= minutes, name
-
-
-def run_opening_runs():
-    largest = with_first(make_job(20_000, 30_000, "20:59"), "zone 2")
-    run("20,000 zones with one marked", largest, exit_code=0, opening="21:00  21:06    6  zone 2")
-    short = with_first(with_priorities(make_job(2_000, 1_500, "06:00"), [3, 1, 4, 2]), "zone 2")
-    run("2,000 zones that make room for one of the last", short, 3, ["water"], 60, opening="21:00  21:18   18  zone 2")
+        assert watered[name] >= minutes, name
 
 
 def run_with_unwritable_output(job):
@@ -244,14 +232,14 @@ def run_with_unwritable_output(job):
     assert result.returncode == 4 and "the timetable is incomplete" in result.stderr, result
 
 
-run("2,000 zones that fit", make_job(2_000, 3_000, "06:00"), exit_code=0)
-run("2,000 zones that can't fit", make_job(2_000, 1_500, "06:00"), exit_code=3, reasons=["water"])
-run("20,000 zones in the longest window", make_job(20_000, 30_000, "20:59"), exit_code=0)
-run("200 zones in a short night", make_job(200, 29, "23:00"), exit_code=3, reasons=["flow", "span", "water", "turns"])
-run("too much water at the start", make_early_rush(23), exit_code=3, reasons=["early water"])
-run("too many turns at the start", make_early_rush(29), exit_code=3, reasons=["early turns"])
-run_short_night("the course", with_priorities(make_course(), [1, 2, 3, 3, 3, 4]), ["water"], most_seconds=5)
-run_short_night("the course with no priorities", make_course(), ["water"], most_seconds=5)
-run_four_priorities()
-run_opening_runs()
-run_with_unwritable_output(make_early_rush(60))
+if __name__ == "__main__":
+    run("2,000 zones that fit", make_job(2_000, 3_000, "06:00"), exit_code=0)
+    run("2,000 zones that can't fit", make_job(2_000, 1_500, "06:00"), exit_code=3, reasons=["water"])
+    run("20,000 zones in the longest window", make_job(20_000, 30_000, "20:59"), exit_code=0)
+    run("200 zones in a short night", make_job(200, 29, "23:00"), exit_code=3, reasons=["flow", "span", "water", "turns"])
+    run("too much water at the start", make_early_rush(23), exit_code=3, reasons=["early water"])
+    run("too many turns at the start", make_early_rush(29), exit_code=3, reasons=["early turns"])
+    run_short_night("the course", with_priorities(make_course(), [1, 2, 3, 3, 3, 4]), ["water"], most_seconds=5)
+    run_short_night("the course with no priorities", make_course(), ["water"], most_seconds=5)
+    run_four_priorities()
+    run_with_unwritable_output(make_early_rush(60))
