@@ -152,14 +152,15 @@ If the night still doesn't fit, it adds the zones a priority at a time. It gives
 
 **Proved,** for every site and window, and for zones of every priority:
 - No pipe is overloaded at any instant, no pause is shortened, no run is stretched, no zone is overwatered, and nothing runs outside the window.
-- A zone that's left short was never off in a minute when it was free to run and its pipes had room. That doesn't make the timetable the best one, since moving other runs might fit more.
-- If no zone is more important than the marked one, and it doesn't overload a pipe by itself, it gets its whole opening run from the first minute. The other rules here hold whichever zone is marked, so that run counts toward the total and has its full pause.
+- A zone that's left short was on in every minute that its soak pause, its longest run and the room in its pipes allowed. That doesn't make the timetable the best one, since moving other runs might fit more.
+- The zone marked `first` gets its whole opening run from the first minute, provided that no zone is more important and it doesn't overload a pipe by itself. The other rules here hold whichever zone is marked, so that run counts toward the total and has its full pause.
 - `plan` always ends, and never panics unless the check on its reasons, below, fails.
 - The zones left short are exactly those that are named, once each, with their missing minutes and the most important first. The minutes watered and missing add up to those that you asked for. The verdict is `complete` exactly when none are missing.
 - `explain` accepts every reason that `plan` gives, refuses any reason if the job can be done, and never panics.
-- A site's pipes form one tree, and each pipe and zone is attached to the pipe that you named. No two pipes share a name, nor do two zones. One is refused only if its name is taken or its pipe is unknown. The mark goes to the zone that you named, and is refused only if that's unknown or another is marked.
+- A site's pipes form one tree, and each pipe and zone is attached to the pipe that you named. No two pipes share a name, nor do two zones. The library refuses a new pipe or zone only if its name is taken or the pipe that feeds it is unknown.
+- The mark goes to the zone that you named. It's refused exactly when there's no such zone, or another is marked already.
 
-The proofs stop at the values that the library returns. They cover no text.
+These proofs are about the values that the library returns. Reading the job file, wording a reason and printing the plan are only tested.
 
 **Checked on every call,** by a check that's proved right:
 - If the job is called impossible, there's at least one reason, and each reason rules out every timetable in whole minutes. The search for reasons only proposes, and `plan` would panic rather than return a false one.
@@ -167,7 +168,7 @@ The proofs stop at the values that the library returns. They cover no text.
 **Only tested:**
 - That no zone loses a minute to less important ones. Generated jobs, with and without a mark, are planned again with each number of priorities left out, and compared. The search starts from a timetable that repeats the more important zones' runs, which is tested on generated sites too.
 - That a night which fits keeps the timetable that it had before there were priorities. It's compared with a record of 28 tight nights.
-- That a marked zone goes before more important ones when there's room. On 400 tiny sites that were also searched in full, it did on all 313 that had room, and a rough goes first on the course. On larger sites whose more important zones are short already, the planner sometimes misses room that exists.
+- That a marked zone goes before more important ones when there's room. On 400 tiny sites that were also searched in full, it did on all 313 that had room, and a rough goes first on the course. The planner sometimes misses room that exists, and has done so on a night of just five zones that was fully watered.
 - That the reasons are the same with a mark as without, and that a mark which is set aside changes nothing. Both are tried on generated sites. That a job with no mark keeps its output rests on the tests' recorded timetables.
 - How fair the shares are. On 269 tiny short nights that were also searched in full, the plan was the fairest possible for 262. On the 108-zone course in the tests, every green and tee gets its total and every fairway at least 27 of its 30 minutes. With no priorities, every zone there gets at least three quarters.
 - That the planner fits everything, or finds a reason, when it could. It doesn't always, and a longer window can even do worse than a shorter one. On 600 tiny sites that were also searched in full, it missed a timetable for 2 and a reason for 11, and said `undecided`. It fits at least 38 of 40 larger nights that were packed tight.
