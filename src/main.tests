@@ -473,3 +473,98 @@ test "a mark that's neither true nor false is bad input" with scenarios {
     expect run_command("", input: input) == CommandResult { exit_code: 2, stderr }
   })
 }
+
+test "a mark that's set aside is reported last, also under a summary" with scenarios {
+  with_park(_ => {
+    zones = ["Green, main, 10, 20, 10, 10, 1", "Beds, main, 10, 10, 10, 10, 9"]
+    input = with_mark(job_file("22:30", 10, zones), "Beds")
+    stdout = """
+      On     Off    Min  Zone
+      22:00  22:10   10  Green
+      22:10  22:20   10  Beds
+      22:20  22:30   10  Green
+
+      Every zone is fully watered.
+
+      The mark on "Beds" was set aside for more important zones.
+
+      """
+    summary = """
+      Priority  Asked  Gets  Zone
+             1     20    20  Green
+             9     10    10  Beds
+
+      The mark on "Beds" was set aside for more important zones.
+
+      """
+    expect run_command("", input: input) == CommandResult { exit_code: 0, stdout }
+    expect run_command("--summary", input: input) == CommandResult { exit_code: 0, stdout: summary }
+  })
+}
+
+test "a mark that's set aside is reported after the reasons" with scenarios {
+  with_park(_ => {
+    zones = ["Green, main, 10, 30, 30, 60, 1", "Beds, main, 10, 10, 10, 60, 9"]
+    input = with_mark(job_file("22:30", 10, zones), "Beds")
+    stdout = """
+      On     Off    Min  Zone
+      22:00  22:30   30  Green
+
+      Left short:
+        "Beds" by 10 min
+
+      No timetable can fit everything:
+        Pipe "main" carries at most 10, so this much water takes at least 40 min, but the window is 30 min.
+          "Green": 30 min at 10
+          "Beds": 10 min at 10
+
+      The mark on "Beds" was set aside for more important zones.
+
+      """
+    expect run_command("", input: input) == CommandResult { exit_code: 3, stdout }
+  })
+}
+
+test "an opening run that's cut short counts as set aside" with scenarios {
+  with_park(_ => {
+    zones = [
+      "Green, main, 10, 20, 10, 10, 1",
+      "Tee, main, 20, 10, 10, 10, 1",
+      "Beds, main, 10, 20, 20, 10, 9",
+    ]
+    input = with_mark(job_file("22:30", 20, zones), "Beds")
+    stdout = """
+      On     Off    Min  Zone
+      22:00  22:10   10  Green
+      22:00  22:10   10  Beds
+      22:10  22:20   10  Tee
+      22:20  22:30   10  Green
+      22:20  22:30   10  Beds
+
+      Every zone is fully watered.
+
+      The mark on "Beds" was set aside for more important zones.
+
+      """
+    expect run_command("", input: input) == CommandResult { exit_code: 0, stdout }
+  })
+}
+
+test "a mark on a zone that overloads a pipe isn't reported as set aside" with scenarios {
+  with_park(_ => {
+    zones = ["Green, main, 10, 30, 30, 60, 1", "Cannon, main, 11, 10, 10, 60, 9"]
+    input = with_mark(job_file("22:30", 10, zones), "Cannon")
+    stdout = """
+      On     Off    Min  Zone
+      22:00  22:30   30  Green
+
+      Left short:
+        "Cannon" by 10 min
+
+      No timetable can fit everything:
+        Zone "Cannon" draws 11, but pipe "main" carries at most 10.
+
+      """
+    expect run_command("", input: input) == CommandResult { exit_code: 3, stdout }
+  })
+}
