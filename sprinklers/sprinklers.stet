@@ -32,8 +32,14 @@ pub const default_priority = sites.default_priority
 
 // `timetable` has each zone's runs, earliest first, in the order of the site's zones. It's safe to
 // run even if some zones are left short. `shortfalls` has the most important zones first, and is
-// otherwise in the site's order.
-pub data Plan { timetable: List<List<Run>>, shortfalls: List<Shortfall>, verdict: Verdict }
+// otherwise in the site's order. `mark_set_aside` has the marked zone's name, if that zone can run
+// but lacks its whole opening run.
+pub data Plan {
+  timetable: List<List<Run>>,
+  shortfalls: List<Shortfall>,
+  verdict: Verdict,
+  mark_set_aside: Text? = none,
+}
 
 pub type Verdict =
   | complete                  // Every zone gets its total.
@@ -59,6 +65,11 @@ pub fn plan(site: Site, window: Window, attempts: Attempts = default_attempts) -
   claim rules.is_safe(site, window, result.timetable)
   claim rules.withholds_nothing(site, window, result.timetable)
   claim rules.has_opening_run(site, window, result.timetable) or site.outranks_first()
+  claim (result.mark_set_aside is none) == rules.has_opening_run(site, window, result.timetable)
+  claim if result.mark_set_aside is some(name) {
+    site.first is some(marked) and site.zones[marked].name == name
+  }
+
   claim lists_shortfalls(site, result.timetable, result.shortfalls)
   claim adds_up(site, result.timetable, result.shortfalls)
   claim is_by_priority(result.shortfalls)

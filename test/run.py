@@ -100,6 +100,18 @@ def check_timetable(job, output):
     return watered
 
 
+def mark_notice(job, output):
+    """Returns what has to end the output, going by its timetable."""
+    pipes = {pipe["name"]: pipe for pipe in job["pipes"]}
+    zone = next((zone for zone in job["zones"] if zone.get("first")), None)
+    if not zone or zone["total"] == 0 or any(pipes[pipe]["limit"] < zone["flow"] for pipe in route(pipes, zone)):
+        return ""
+    minutes = min(zone["longest_run"], zone["total"], into_window(job, job["window"]["end"]))
+    if re.search(rf"^{job['window']['start']}  \d\d:\d\d +{minutes}  {re.escape(zone['name'])}$", output, re.M):
+        return ""
+    return f'\nThe mark on "{zone["name"]}" was set aside for more important zones.\n'
+
+
 def route(pipes, zone):
     pipe = zone["pipe"]
     while pipe:
@@ -199,7 +211,9 @@ def run(label, job, exit_code, reasons=(), most_seconds=math.inf, opening=None):
     assert result.returncode == exit_code, (result.returncode, result.stderr, result.stdout[-500:])
     assert opening is None or opening in result.stdout.splitlines(), opening
     watered = check_timetable(job, result.stdout)
-    kinds = check_reasons(job, result.stdout)
+    notice = mark_notice(job, result.stdout)
+    assert result.stdout.endswith(notice) and result.stdout.count("The mark on") == bool(notice), notice
+    kinds = check_reasons(job, result.stdout.removesuffix(notice))
     assert kinds == set(reasons), kinds
     return watered
 
