@@ -1,8 +1,5 @@
 # Notes
 
-## Open questions
-- **May a zone marked `first` take water from a more important one?** The ticket lets any zone go first, but doesn't lift rule 8, and on some nights both can't hold. Say that a green of priority 1 needs the pipe for the whole window, and beds of priority 9 are marked. For now rule 8 wins: the mark is set aside, and only the timetable shows that. If the mark should win, rule 8 needs an exception for the opening run. A shorter opening run is a third choice, but it would cost the zone a full soak pause.
-
 ## Rules that must always hold
 1. At no instant do the running zones overload a pipe between them and the supply.
 2. No soak pause is shorter than I asked for.
@@ -15,6 +12,7 @@
 9. A job that was fully watered before there were priorities gets the same timetable, whatever its priorities, unless it marks a zone.
 10. A job that marks no zone gets exactly the output that it got before zones could be marked, and as quickly.
 11. The opening run counts toward its zone's total, and the full soak pause follows it.
+12. A marked zone that can run either gets its whole opening run, or I'm told that its mark was set aside, and never both.
 
 Rules 1 to 7 hold for zones of every priority, and rules 1 to 8 whichever zone is marked.
 
@@ -26,6 +24,7 @@ Rules 1 to 7 hold for zones of every priority, and rules 1 to 8 whichever zone i
 - A zone may be on a pipe that also has branches.
 - A zone whose total is 0 gets no runs, and never makes a job impossible. A pipe whose limit is 0 is closed.
 - On a short night, a less important zone may get nothing. It may also run earlier in the night than a more important one.
+- More important zones win over the mark, and no shorter opening run is reserved.
 - A marked zone that overloads a pipe by itself gets no runs (rule 1).
 - More important zones' runs are moved to make room for the opening run. If the planner finds no way to do that without costing one of them a minute, the job is planned just as if no zone were marked (rule 8). That search gets twice as many attempts as sharing does.
 - The opening run may take minutes from zones of its own priority or a less important one, even on a night that would fit without it. That night is undecided, not impossible.

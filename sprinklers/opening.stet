@@ -7,6 +7,19 @@ import ./search { Attempts }
 import ./sharing
 import ./site { Priority, Site }
 
+// Whether the marked zone has its whole opening run. That's true too if no zone that can run is
+// marked.
+pub fn opens(site: Site, window: Window, timetable: [List<Run>]) -> Bool {
+  proved require timetable.size == site.zones.size
+  claim result == rules.has_opening_run(site, window, timetable)
+
+  marked = site.first else return true
+  needs = site.zones[marked].needs
+  end = min(min(needs.longest_run, needs.total), window)
+  (timetable[marked].first() is some(run) and run.start == 0 and run.end == end)
+    or dispatch.goals(site, window)[marked] == 0
+}
+
 // `served` has the runs of the zones that are more important than `priority`. If the marked zone is
 // of that priority, this moves them out of the way of its opening run. Returns none if it finds no
 // way to do that without costing one of them a minute.

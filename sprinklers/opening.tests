@@ -73,7 +73,10 @@ fn expect_mark_works(site: Site, window: Window, marked: Size) {
   if end == 0 or route_of(site, zone.pipe).any(at => site.pipes[at].limit < zone.needs.flow) {
     expect night == unmarked
   } else if night.timetable[marked].first() != Run { start: 0, end } {
-    expect site.zones.any(other => other.priority < zone.priority) and night == unmarked
+    expect site.zones.any(other => other.priority < zone.priority)
+    expect night == Plan { ..unmarked, mark_set_aside: zone.name }
+  } else {
+    expect night.mark_set_aside is none
   }
 }
 

@@ -2,6 +2,7 @@
 
 pub module
 
+import ./opening
 import ./priorities
 import ./reasons
 import ./rules
@@ -96,7 +97,13 @@ pub fn plan(site: Site, window: Window, attempts: Attempts = default_attempts) -
     :impossible(found)
   }
 
-  Plan { timetable, shortfalls, verdict }
+  mark_set_aside = if opening.opens(site, window, timetable) {
+    none
+  } else {
+    site.first.map(marked => site.zones[marked].name)
+  }
+
+  Plan { timetable, shortfalls, verdict, mark_set_aside }
 }
 
 fn confirmed_reasons(site: Site, window: Window, take found: List<Reason>) -> List<Reason> {

@@ -26,10 +26,7 @@ pub fn report(job: Job, plan: Plan) -> Text {
     }
   }
 
-  // Names come from the file, and mustn't be able to add lines or to control the terminal. A table
-  // of one column makes them safe in just the way that the timetable does, so that they match.
-  outcome = unicode.format_table(lines.map(line => [line]), [])
-  "{timetable(job, plan)}\n{outcome}"
+  "{timetable(job, plan)}\n{printable(lines)}{mark_notice(plan)}"
 }
 
 // Lists what each zone asked for and gets, in the same order as the zones left short.
@@ -42,8 +39,17 @@ pub fn summary(job: Job, plan: Plan) -> Text {
     rows.push(["{zone.priority}", "{zone.needs.total}", "{minutes}", zone.name])
   }
 
-  unicode.format_table(rows, [:right, :right, :right])
+  unicode.format_table(rows, [:right, :right, :right]) + mark_notice(plan)
 }
+
+fn mark_notice(plan: Plan) -> Text {
+  name = plan.mark_set_aside else return ""
+  printable(["", "The mark on \"{name}\" was set aside for more important zones."])
+}
+
+// Names come from the file, and mustn't be able to add lines or to control the terminal. A table
+// of one column makes them safe in just the way that the timetable does, so that they match.
+fn printable(lines: [Text]) -> Text { unicode.format_table(lines.map(line => [line]), []) }
 
 // Lists the runs by their starts. Those that start together keep the order of the file.
 fn timetable(job: Job, plan: Plan) -> Text {

@@ -24,6 +24,10 @@ fn expect_one_visible_spelling(name: Text) -> Bool {
     "  Zone \"{spelling}\" needs 2 min of water, but the window is 1 min.",
   ]
   expect summary(night, plan).lines()[1..] == ["       5      2     1  {spelling}"]
+
+  set_aside = Plan { ..plan, mark_set_aside: name }
+  notice = "\nThe mark on \"{spelling}\" was set aside for more important zones.\n"
+  expect mark_notice(set_aside) == notice
   true
 }
 
