@@ -568,3 +568,32 @@ test "a mark on a zone that overloads a pipe isn't reported as set aside" with s
     expect run_command("", input: input) == CommandResult { exit_code: 3, stdout }
   })
 }
+
+test "with a mark, two unimportant roughs cost the other zones nothing" with scenarios {
+  with_park(_ => {
+    zones = [
+      "A, near, 55, 10, 20, 60, 2",
+      "B, near, 25, 45, 15, 30, 1",
+      "C, near, 50, 20, 30, 30, 1",
+      "D, near, 45, 30, 5, 20, 1",
+      "E, near, 10, 40, 15, 0, 1",
+      "F, near, 35, 20, 30, 30, 3",
+      "East rough, far, 10, 140, 140, 0, 8",
+      "West rough, far, 10, 60, 30, 10, 9",
+    ]
+    input = with_mark(job_file("00:20", 70, zones, branches: [("near", 60), ("far", 10)]), "A")
+    stdout = """
+      Priority  Asked  Gets  Zone
+             1     45    45  B
+             1     20    20  C
+             1     30    30  D
+             1     40    40  E
+             2     10    10  A
+             3     20    20  F
+             8    140   140  East rough
+             9     60     0  West rough
+
+      """
+    expect run_command("--summary", input: input) == CommandResult { exit_code: 3, stdout }
+  })
+}
