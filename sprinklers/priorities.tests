@@ -1,5 +1,6 @@
 import ./samples {
-  Sketch, contested_night, needs, on_one_pipe, packed_site, pipes_of, with_first, with_priorities,
+  Sketch, contested_night, needs, on_one_pipe, packed_site, pipes_of, small_park, tightest_window,
+  with_first, with_priorities,
 }
 import ./sprinklers { plan }
 
@@ -79,4 +80,20 @@ test "zones that only just fit by themselves lose nothing to one that asks for t
   var site = with_priorities(packed_site(each(0..10), 12, 50, 240), [1, 2, 2])
   site.add_zone("field", "pipe 0", needs(8, 240, 240, 0), priority: 3)
   expect_no_zone_loses(site, 240, attempts: each(1, 200))
+}
+
+test "a marked night that only just fits loses nothing to a zone that asks for all of it" {
+  set_time_limit(120s)
+
+  attempts = each(1, 2, 10)
+  for seed in 0..300 {
+    for park in [small_park(seed), with_priorities(small_park(seed), [2, 1, 1, 1, 1, 1, 1, 1])] {
+      // The pot needs almost nothing, but gives the planner another try at the other zones.
+      var site = with_first(park, 0)
+      site.add_zone("pot", "main", needs(1, 1, 1, 0), priority: 8)
+      window = tightest_window(site, attempts)
+      site.add_zone("field", "main", needs(12, window, window, 0), priority: 9)
+      expect_no_zone_loses(site, window, attempts)
+    }
+  }
 }

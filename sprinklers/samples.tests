@@ -1,6 +1,8 @@
 // Sites for the tests to share.
 
 import random
+import ./diagnosis
+import ./sprinklers { Attempts, plan }
 import ./rules { Window }
 import ./site { Flow, Minutes, Priority, Site, Watering }
 
@@ -180,6 +182,28 @@ pub fn packed_site(seed: Int, zone_count: Size, supply: Int, window: Size) -> Si
   }
 
   site
+}
+
+// Returns a few zones that get in each other's way, in up to four priorities.
+pub fn small_park(seed: Int) -> Site {
+  var rng = random.new(seed), site = Site.new("main", 12)
+  site.add_pipe("side", from: "main", limit: 10)
+  for at in 0..rng.between(4, 8) {
+    watering = needs(Flow(rng.between(2, 10)), rng.between(2, 12), rng.between(1, 8), rng.below(9))
+    pipe = if rng.below(2) == 0 { "main" } else { "side" }
+    site.add_zone("zone {at}", pipe, watering, rng.between(1, 4))
+  }
+
+  site
+}
+
+// Returns the shortest window in which the planner waters everything. It's often lucky to, so a
+// search for a slightly different job may fail there.
+pub fn tightest_window(site: Site, attempts: Attempts) -> Window {
+  var window = 1
+  while diagnosis.find_reasons(site, window).size > 0 { window += 1 }
+  while plan(site, window, attempts).verdict is not :complete { window += 1 }
+  window
 }
 
 pub fn route_of(site: Site, pipe: Size) -> List<Size> {
