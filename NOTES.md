@@ -8,13 +8,13 @@
 5. Every zone that's left short is named once, with the minutes that it's missing.
 6. I'm told that the job is impossible only if it is, and then I'm told why, in figures that I can check.
 7. Water isn't withheld from a short zone while it's free to run and its pipes have room.
-8. No zone gets fewer minutes than it would, with the same attempts, if all the zones less important than it were left out of the job.
+8. Leaving out all the zones less important than some priority never gives a remaining zone more minutes.
 9. A job that was fully watered before there were priorities gets the same timetable, whatever its priorities, unless it marks a zone.
 10. A job that marks no zone gets exactly the output that it got before zones could be marked, and as quickly.
 11. The opening run counts toward its zone's total, and the full soak pause follows it.
 12. A marked zone that can run either gets its whole opening run, or I'm told that its mark was set aside, and never both.
 
-Rules 1 to 7 hold for zones of every priority, and rules 1 to 8 whichever zone is marked.
+Rules 1 to 7 hold for zones of every priority, and rules 1 to 8 whichever zone is marked. Two plans are always compared at the same attempts.
 
 ## Other rules
 - All times are whole minutes, and "impossible" means that no timetable in whole minutes exists.

@@ -5,7 +5,8 @@ import ./dispatch { Aim }
 import ./rules { Run, Window }
 import ./search { Attempts }
 import ./sharing
-import ./site { Priority, Site }
+import ./site { Site }
+import ./steps { Step }
 
 // Whether the marked zone has its whole opening run. That's true too if no zone that can run is
 // marked.
@@ -20,38 +21,38 @@ pub fn opens(site: Site, window: Window, timetable: [List<Run>]) -> Bool {
     or dispatch.goals(site, window)[marked] == 0
 }
 
-// `served` has the runs of the zones that are more important than `priority`. If the marked zone is
-// of that priority, this moves them out of the way of its opening run. Returns none if it finds no
-// way to do that without costing one of them a minute.
-pub fn make_room(
-  site: Site,
-  window: Window,
-  attempts: Attempts,
-  priority: Priority,
-  take served: List<List<Run>>,
-) -> List<List<Run>>? {
-  proved require served.size == site.zones.size and rules.is_countable(served)
+// Adds the step's zones to those that are `served`, with the opening run. Returns none if there's
+// no room for that run, which is only looked for at the step that adds the marked zone.
+pub fn keep_mark(step: Step, served: [List<Run>]) -> List<List<Run>>? {
+  proved require served.size == step.job.zones.size and rules.is_countable(served)
+  claim never panics
+  claim terminates
+  claim if result is some(timetable) { rules.is_sound(step.job, step.window, timetable) }
+
+  if step.fits() or opens(step.job, step.window, served) { return step.add_zones(served) }
+  if step.job.zones[try step.job.first].priority < step.priority { return none }
+  step.add_zones(try make_room(step, served))
+}
+
+// Moves the runs of the zones that are more important than the step's out of the way of the opening
+// run. Returns none if it finds no way to do that without costing one of them a minute.
+fn make_room(step: Step, served: [List<Run>]) -> List<List<Run>>? {
+  proved require served.size == step.job.zones.size and rules.is_countable(served)
   claim never panics
   claim terminates
   claim if result is some(moved) {
-    moved.size == site.zones.size and rules.is_countable(moved) and every at, zone in site.zones {
-      if zone.priority < priority { rules.watered(moved[at]) >= rules.watered(served[at]) }
+    moved.size == served.size and rules.is_countable(moved) and every at, zone in step.job.zones {
+      if zone.priority < step.priority { rules.watered(moved[at]) >= rules.watered(served[at]) }
     }
+  } else {
+    any runs in served { runs.size > 0 }
   }
-
-  claim if result is none {
-    site.first is some(marked)
-      and site.zones[marked].priority == priority
-      and any runs in served { runs.size > 0 }
-  }
-
-  if not (site.first is some(marked) and site.zones[marked].priority == priority) { return served }
 
   // Keeping some of the runs suits crowded branches, and moving them all suits a crowded supply.
-  var timetable = try (move_runs(site, window, attempts, served, keeps_some: true)
-    else move_runs(site, window, attempts, served, keeps_some: false))
+  var timetable = try (move_runs(step.job, step.window, step.attempts, served, keeps_some: true)
+    else move_runs(step.job, step.window, step.attempts, served, keeps_some: false))
   for at, edit runs in timetable {
-    if site.zones[at].priority >= priority { runs.clear() }
+    if step.job.zones[at].priority >= step.priority { runs.clear() }
   }
 
   timetable

@@ -1,7 +1,7 @@
 import ./samples {
   Sketch, contested_night, golf_course, needs, on_one_pipe, route_of, with_first, with_priorities,
 }
-import ./sprinklers { Plan, Reason, plan }
+import ./sprinklers { Plan, Priority, Reason, plan }
 
 fn times(site: Site, window: Window) -> List<Text> {
   plan(site, window).timetable.map(runs => runs.map(run => "{run.start}-{run.end}").join(" "))

@@ -8,79 +8,34 @@ import parallel
 import ./dispatch
 import ./opening
 import ./rules { Run, Window }
-import ./search { Attempts }
-import ./sharing
+import ./search { Attempts, Fit }
 import ./site { Priority, Site, Zone }
+import ./steps { Step }
 
-// `nearest` is the timetable that `search.fit` found for the whole site. Not even the opening run
-// may take a minute from a more important zone, so the mark is set aside if there's no room for it.
-pub fn serve(
-  site: Site,
-  window: Window,
-  attempts: Attempts,
-  nearest: [List<Run>],
-) -> List<List<Run>> {
-  proved require rules.is_sound(site, window, nearest)
+// `whole` is what `search.fit` found for the whole site.
+pub fn serve(site: Site, window: Window, attempts: Attempts, whole: Fit) -> List<List<Run>> {
+  proved require rules.is_sound(site, window, whole.timetable)
   claim never panics
   claim terminates
-  claim rules.is_safe(site, window, result) and rules.withholds_nothing(site, window, result)
-  claim rules.is_countable(result)
+  claim rules.is_sound_unmarked(site, window, result)
   claim rules.has_opening_run(site, window, result) or site.outranks_first()
 
-  if serve_in_turn(site, window, attempts, nearest) is some(timetable) { return timetable }
-
-  unmarked = site.unmarked()
-  serve_in_turn(unmarked, window, attempts, search.fit(unmarked, window, attempts).timetable)
-    else panic("only an opening run can lack room")
-}
-
-// Returns none if no room was found for the opening run.
-fn serve_in_turn(
-  site: Site,
-  window: Window,
-  attempts: Attempts,
-  nearest: [List<Run>],
-) -> List<List<Run>>? {
-  proved require rules.is_sound(site, window, nearest)
-  claim never panics
-  claim terminates
-  claim if result is some(timetable) {
-    rules.is_sound(site, window, timetable)
-  } else {
-    site.outranks_first()
-  }
-
-  if search.gives(nearest, dispatch.goals(site, window)) { return copy nearest }
+  if search.gives(whole.timetable, dispatch.goals(site, window)) { return whole.timetable }
 
   // Each of the smaller jobs may take as long to fit as the whole one did, so they run side by
   // side.
   priorities = site.priorities()
-  fits = parallel.map(priorities, priority => {
-    if priority == priorities.last() {
-      copy nearest
-    } else {
-      search.fit(site.down_to(priority), window, attempts).timetable
-    }
+  pairs = parallel.map(priorities, priority => {
+    job = site.down_to(priority)
+    fit = if priority == priorities.last() { whole } else { search.fit(job, window, attempts) }
+    step = Step.new(job, window, attempts, priority, fit)
+    (step.unmarked(), step)
   })
 
   var timetable = List<List<Run>>()
-  for at, priority in priorities {
-    invariant if at == 0 {
-      timetable.is_empty()
-    } else {
-      rules.is_sound(site.down_to(priorities[at - 1]), window, timetable)
-    }
-
-    job = site.down_to(priority)
-    prove rules.is_sound(job, window, fits[at])
-    proof counts_served(site.zones, priorities, at)
-    timetable = if search.gives(fits[at], dispatch.goals(job, window)) {
-      fits[at]
-    } else {
-      served = with_empty_rows(job, priority, timetable)
-      moved = try opening.make_room(job, window, attempts, priority, served)
-      sharing.share_out(job, window, attempts, priority, moved, fits[at])
-    }
+  for (plain, marked) in pairs {
+    served = with_empty_rows(marked.job, marked.priority, timetable)
+    timetable = opening.keep_mark(marked, served) else plain.add_zones(served)
   }
 
   timetable

@@ -171,11 +171,15 @@ pub spec fn is_countable(timetable: [List<Run>]) -> Bool {
   }
 }
 
-// What holds of every timetable that the planner makes.
+// What holds of every timetable that the planner tries.
 pub spec fn is_sound(site: Site, window: Int, timetable: [List<Run>]) -> Bool {
+  is_sound_unmarked(site, window, timetable) and has_opening_run(site, window, timetable)
+}
+
+// What still holds if the mark is set aside.
+pub spec fn is_sound_unmarked(site: Site, window: Int, timetable: [List<Run>]) -> Bool {
   is_safe(site, window, timetable)
     and withholds_nothing(site, window, timetable)
-    and has_opening_run(site, window, timetable)
     and is_countable(timetable)
 }
 

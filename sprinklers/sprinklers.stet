@@ -56,7 +56,7 @@ pub data Shortfall { zone: Text, missing_minutes: Int, priority: Priority = defa
 //
 // A zone that's marked to go first opens the night with as long a run as it may have, unless it
 // overloads a pipe by itself, or the planner can't fit that run without costing a more important
-// zone a minute. The plan is then the one that the site would get with no mark.
+// zone a minute. The plan then says that the mark was set aside.
 //
 // The reasons are checked before they're returned. A failed check would be a bug in the planner,
 // and is a panic.
@@ -87,7 +87,7 @@ pub fn plan(site: Site, window: Window, attempts: Attempts = default_attempts) -
   }
 
   found = confirmed_reasons(site, window, fit.reasons)
-  timetable = priorities.serve(site, window, attempts, fit.timetable)
+  timetable = priorities.serve(site, window, attempts, fit)
   shortfalls = find_shortfalls(site, timetable)
   verdict: Verdict = if shortfalls.is_empty() {
     :complete
