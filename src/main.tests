@@ -597,3 +597,30 @@ test "with a mark, two unimportant roughs cost the other zones nothing" with sce
     expect run_command("--summary", input: input) == CommandResult { exit_code: 3, stdout }
   })
 }
+
+test "a mark is set aside to keep a more important zone fully watered" with scenarios {
+  with_park(_ => {
+    zones = [
+      "A, main, 65, 35, 10, 30, 2",
+      "B, main, 55, 15, 10, 15, 3",
+      "C, main, 30, 30, 10, 20, 1",
+      "D, main, 100, 40, 10, 15, 1",
+      "E, main, 35, 15, 15, 10, 1",
+      "F, main, 40, 15, 5, 30, 3",
+    ]
+    input = with_mark(job_file("00:05", 100, zones), "F")
+    stdout = """
+      Priority  Asked  Gets  Zone
+             1     30    30  C
+             1     40    40  D
+             1     15    15  E
+             2     35    35  A
+             3     15    15  B
+             3     15    15  F
+
+      The mark on "F" was set aside for more important zones.
+
+      """
+    expect run_command("--summary", input: input) == CommandResult { exit_code: 0, stdout }
+  })
+}
