@@ -1,5 +1,6 @@
 import ./samples {
-  Sketch, contested_night, golf_course, needs, on_one_pipe, route_of, with_first, with_priorities,
+  Sketch, contested_night, golf_course, needs, on_one_pipe, route_of, small_park, tightest_window,
+  with_first, with_priorities,
 }
 import ./sprinklers { Plan, Priority, Reason, plan }
 
@@ -96,4 +97,58 @@ test "a marked zone opens the night or changes nothing, and the reasons stay the
 test "a zone may be marked at any scale, for up to a whole day" (seed: Int, marked: u8) {
   (site, window) = contested_night(seed)
   expect_mark_works(with_priorities(site, [2, 1, 3]), window, Int(marked) % site.zones.size)
+}
+
+// Whether the unmarked plan gives some zone less than the marked job does without its last
+// priority.
+fn would_break_priorities(site: Site, window: Window, attempts: Attempts, unmarked: Plan) -> Bool {
+  last = site.priorities().last() else return false
+  var minutes = List<Int>()
+  for at, runs in unmarked.timetable {
+    if site.zones[at].priority < last { minutes.push(rules.minutes_watered(runs)) }
+  }
+
+  for at, runs in plan(site.down_to(last - 1), window, attempts).timetable {
+    if minutes[at] < rules.minutes_watered(runs) { return true }
+  }
+
+  false
+}
+
+fn expect_no_mark_costs_more_important_zones(site: Site, window: Window, attempts: Attempts) {
+  unmarked = plan(site, window, attempts)
+  owed = rules.minutes_by_zone(unmarked.timetable)
+  for marked, zone in site.zones {
+    night = plan(with_first(site, marked), window, attempts)
+    if unmarked.verdict is :complete and night.mark_set_aside is not none {
+      expect night.verdict == :complete
+    }
+
+    for at, minutes in rules.minutes_by_zone(night.timetable) {
+      if site.zones[at].priority >= zone.priority { continue }
+      expect minutes >= owed[at]
+        or would_break_priorities(with_first(site, marked), window, attempts, unmarked)
+    }
+  }
+}
+
+test "no mark costs a more important zone a minute, on a night that only just fits" {
+  set_time_limit(120s)
+
+  attempts = each(1, 2, 10)
+  for seed in 0..800 {
+    site = small_park(seed)
+    expect_no_mark_costs_more_important_zones(site, tightest_window(site, attempts), attempts)
+  }
+}
+
+test "on a short night, a mark costs a more important zone nothing unless the two rules clash" {
+  set_time_limit(120s)
+
+  attempts = each(1, 2, 10)
+  for seed in 0..200 {
+    site = small_park(seed)
+    window = tightest_window(site, attempts) - 1 - seed % 4
+    expect_no_mark_costs_more_important_zones(site, window, attempts)
+  }
 }
