@@ -13,6 +13,8 @@
 10. A job that marks no zone gets exactly the output that it got before zones could be marked, and as quickly.
 11. The opening run counts toward its zone's total, and the full soak pause follows it.
 12. A marked zone that can run either gets its whole opening run, or I'm told that its mark was set aside, and never both.
+13. A zone that's more important than the marked one gets at least what it gets in the same job unmarked. On a night that's short even unmarked, rule 8 wins if the two clash.
+14. A night that's fully watered unmarked stays so when its mark is set aside.
 
 Rules 1 to 7 hold for zones of every priority, and rules 1 to 8 whichever zone is marked. Two plans are always compared at the same attempts.
 
@@ -26,7 +28,8 @@ Rules 1 to 7 hold for zones of every priority, and rules 1 to 8 whichever zone i
 - On a short night, a less important zone may get nothing. It may also run earlier in the night than a more important one.
 - More important zones win over the mark, and no shorter opening run is reserved.
 - A marked zone that overloads a pipe by itself gets no runs (rule 1).
-- More important zones' runs are moved to make room for the opening run. If the planner finds no way to do that without costing one of them a minute, the job is planned just as if no zone were marked (rule 8). That search gets twice as many attempts as sharing does.
+- More important zones' runs are moved to make room for the opening run. If the planner finds no way to do that without costing one of them a minute, the mark is set aside (rules 8 and 13). Each search for room gets twice as many attempts as sharing does.
+- A job whose mark is set aside gets the unmarked plan, unless that would break rule 8.
 - The opening run may take minutes from zones of its own priority or a less important one, even on a night that would fit without it. That night is undecided, not impossible.
 - The attempts at sharing may happen to water everything, and the verdict is then that the night fits.
 - A zone that's impossible by itself is left out of the reasons about its pipes, and each pipe gets at most one reason. So mending the reasons given may bring up another.

@@ -1,4 +1,5 @@
-// Makes room for the marked zone's opening run among zones that are more important than it.
+// Makes room for the marked zone's opening run among zones that are more important than it, or else
+// sets the mark aside.
 
 import random
 import ./dispatch { Aim }
@@ -21,9 +22,59 @@ pub fn opens(site: Site, window: Window, timetable: [List<Run>]) -> Bool {
     or dispatch.goals(site, window)[marked] == 0
 }
 
-// Adds the step's zones to those that are `served`, with the opening run. Returns none if there's
-// no room for that run, which is only looked for at the step that adds the marked zone.
-pub fn keep_mark(step: Step, served: [List<Run>]) -> List<List<Run>>? {
+// Adds the step's zones to those that are `served`, none of which loses a minute. `plain` is the
+// same step with no mark, and `unmarked` is the plan for its job.
+pub fn add_zones(
+  step: Step,
+  plain: Step,
+  served: [List<Run>],
+  unmarked: [List<Run>],
+) -> List<List<Run>> {
+  proved require plain.is_unmarked(step) and rules.is_sound(plain.job, plain.window, unmarked)
+  proved require served.size == step.job.zones.size and rules.is_countable(served)
+  claim never panics
+  claim terminates
+  claim rules.is_sound_unmarked(step.job, step.window, result)
+
+  marked = step.job.first else return copy unmarked
+  if dispatch.goals(step.job, step.window)[marked] == 0 { return copy unmarked }
+
+  // A more important zone may get more with no mark than it has been served so far.
+  owed = List.filled_by(served.size, at => {
+    gets_as_much = rules.minutes_watered(unmarked[at]) >= rules.minutes_watered(served[at])
+    if step.job.outranks_mark(at) and gets_as_much { unmarked[at] } else { served[at] }
+  })
+
+  opened = keep_mark(step, served)
+  if opened is some(timetable) {
+    if spares(step.job, timetable, unmarked) { return timetable }
+    if add_after_moving(step, owed) is some(moved) and spares(step.job, moved, unmarked) {
+      return moved
+    }
+  }
+
+  if search.gives(unmarked, rules.minutes_by_zone(served)) { return copy unmarked }
+
+  // The night is short even with no mark. If no timetable is found that gives each zone all that
+  // it's owed, the minutes that were served come first.
+  add_after_moving(plain, owed) else opened else plain.add_zones(served)
+}
+
+// Whether each zone that's more important than the marked one gets as much as it does `unmarked`.
+fn spares(site: Site, timetable: [List<Run>], unmarked: [List<Run>]) -> Bool {
+  proved require timetable.size == site.zones.size and rules.is_countable(timetable)
+  proved require unmarked.size == site.zones.size and rules.is_countable(unmarked)
+
+  for at, minutes in rules.minutes_by_zone(unmarked) {
+    if site.outranks_mark(at) and rules.minutes_watered(timetable[at]) < minutes { return false }
+  }
+
+  true
+}
+
+// Adds the step's zones with the opening run. Returns none if there's no room for that run, which
+// is only looked for here at the step that adds the marked zone.
+fn keep_mark(step: Step, served: [List<Run>]) -> List<List<Run>>? {
   proved require served.size == step.job.zones.size and rules.is_countable(served)
   claim never panics
   claim terminates
@@ -31,31 +82,29 @@ pub fn keep_mark(step: Step, served: [List<Run>]) -> List<List<Run>>? {
 
   if step.fits() or opens(step.job, step.window, served) { return step.add_zones(served) }
   if step.job.zones[try step.job.first].priority < step.priority { return none }
-  step.add_zones(try make_room(step, served))
+  add_after_moving(step, served)
 }
 
-// Moves the runs of the zones that are more important than the step's out of the way of the opening
-// run. Returns none if it finds no way to do that without costing one of them a minute.
-fn make_room(step: Step, served: [List<Run>]) -> List<List<Run>>? {
-  proved require served.size == step.job.zones.size and rules.is_countable(served)
+// Moves the runs that are `owed` out of the way of each other and of any opening run, and then adds
+// the step's zones. Returns none if it finds no way to do that without losing a minute of them.
+fn add_after_moving(step: Step, owed: [List<Run>]) -> List<List<Run>>? {
+  proved require owed.size == step.job.zones.size and rules.is_countable(owed)
   claim never panics
   claim terminates
-  claim if result is some(moved) {
-    moved.size == served.size and rules.is_countable(moved) and every at, zone in step.job.zones {
-      if zone.priority < step.priority { rules.watered(moved[at]) >= rules.watered(served[at]) }
-    }
+  claim if result is some(timetable) {
+    rules.is_sound(step.job, step.window, timetable)
   } else {
-    any runs in served { runs.size > 0 }
+    any runs in owed { runs.size > 0 }
   }
 
   // Keeping some of the runs suits crowded branches, and moving them all suits a crowded supply.
-  var timetable = try (move_runs(step.job, step.window, step.attempts, served, keeps_some: true)
-    else move_runs(step.job, step.window, step.attempts, served, keeps_some: false))
+  var timetable = try (move_runs(step.job, step.window, step.attempts, owed, keeps_some: true)
+    else move_runs(step.job, step.window, step.attempts, owed, keeps_some: false))
   for at, edit runs in timetable {
     if step.job.zones[at].priority >= step.priority { runs.clear() }
   }
 
-  timetable
+  step.add_zones(timetable)
 }
 
 // Looks for a timetable that gives each zone as many minutes as `served` does. With `keeps_some`,

@@ -75,7 +75,9 @@ fn expect_mark_works(site: Site, window: Window, marked: Size) {
     expect night == unmarked
   } else if night.timetable[marked].first() != Run { start: 0, end } {
     expect site.zones.any(other => other.priority < zone.priority)
+    expect night.mark_set_aside == zone.name
     expect night == Plan { ..unmarked, mark_set_aside: zone.name }
+      or would_break_priorities(with_first(site, marked), window, 4, unmarked)
   } else {
     expect night.mark_set_aside is none
   }

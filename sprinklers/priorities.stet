@@ -32,10 +32,11 @@ pub fn serve(site: Site, window: Window, attempts: Attempts, whole: Fit) -> List
     (step.unmarked(), step)
   })
 
-  var timetable = List<List<Run>>()
+  var unmarked = List<List<Run>>(), timetable = List<List<Run>>()
   for (plain, marked) in pairs {
+    unmarked = plain.add_zones(with_empty_rows(plain.job, plain.priority, unmarked))
     served = with_empty_rows(marked.job, marked.priority, timetable)
-    timetable = opening.keep_mark(marked, served) else plain.add_zones(served)
+    timetable = opening.add_zones(marked, plain, served, unmarked)
   }
 
   timetable

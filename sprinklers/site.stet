@@ -87,6 +87,13 @@ pub spec fn Site.outranks_first(self) -> Bool {
   @first is some(marked) and any zone in @zones { zone.priority < @zones[marked].priority }
 }
 
+// Whether the zone at this position is more important than the marked one.
+internal fn Site.outranks_mark(self, at: Size) -> Bool {
+  require at < @zones.size
+
+  @first is some(marked) and @zones[at].priority < @zones[marked].priority
+}
+
 pub type SiteError = unknown_pipe(Text) | duplicate_pipe(Text) | duplicate_zone(Text)
 
 pub SiteError is Shown {
