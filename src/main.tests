@@ -624,3 +624,26 @@ test "a mark is set aside to keep a more important zone fully watered" with scen
     expect run_command("--summary", input: input) == CommandResult { exit_code: 0, stdout }
   })
 }
+
+test "marking a zone that already goes first costs no water" with scenarios {
+  with_park(_ => {
+    zones = [
+      "A, side, 30, 10, 15, 10, 4",
+      "B, main, 30, 15, 30, 20, 2",
+      "C, side, 20, 30, 30, 30, 1",
+      "D, main, 40, 30, 10, 10, 2",
+      "E, side, 20, 40, 10, 10, 1",
+    ]
+    input = with_mark(job_file("23:30", 50, zones, branches: [("side", 40)]), "D")
+    stdout = """
+      Priority  Asked  Gets  Zone
+             1     30    30  C
+             1     40    40  E
+             2     15    15  B
+             2     30    30  D
+             4     10    10  A
+
+      """
+    expect run_command("--summary", input: input) == CommandResult { exit_code: 0, stdout }
+  })
+}
