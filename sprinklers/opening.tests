@@ -154,3 +154,26 @@ test "on a short night, a mark costs a more important zone nothing unless the tw
     expect_no_mark_costs_more_important_zones(site, window, attempts)
   }
 }
+
+test "a fully watered night stays so if any zone that already opens it is marked" {
+  set_time_limit(120s)
+
+  attempts = each(2, 10)
+  var tried = 0
+  for seed in 0..400 {
+    site = small_park(seed)
+    window = tightest_window(site, attempts)
+    for at, runs in plan(site, window, attempts).timetable {
+      watering = site.zones[at].needs
+      if runs.first() != Run { start: 0, end: min(watering.longest_run, watering.total) } {
+        continue
+      }
+
+      night = plan(with_first(site, at), window, attempts)
+      expect night.verdict == :complete and night.timetable[at].first() == runs.first()
+      tried += 1
+    }
+  }
+
+  expect tried >= 400
+}
