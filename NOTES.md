@@ -14,7 +14,7 @@
 11. The opening run counts toward its zone's total, and the full soak pause follows it.
 12. A marked zone that can run either gets its whole opening run, or I'm told that its mark was set aside, and never both.
 13. A zone that's more important than the marked one gets at least what it gets in the same job unmarked. On a night that's short even unmarked, rule 8 wins if the two clash.
-14. A night that's fully watered unmarked stays so when its mark is set aside.
+14. A night that's fully watered unmarked stays so when its mark is set aside. If the marked zone already had its whole opening run, the night stays fully watered and keeps that run.
 
 Rules 1 to 7 hold for zones of every priority, and rules 1 to 8 whichever zone is marked. Two plans are always compared at the same attempts.
 

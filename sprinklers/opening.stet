@@ -46,6 +46,11 @@ pub fn add_zones(
   })
 
   opened = keep_mark(step, served)
+  if opened is some(timetable) and search.waters_all(step.job, timetable) { return timetable }
+  if search.waters_all(step.job, unmarked) and opens(step.job, step.window, unmarked) {
+    return copy unmarked
+  }
+
   if opened is some(timetable) {
     if spares(step.job, timetable, unmarked) { return timetable }
     if add_after_moving(step, owed) is some(moved) and spares(step.job, moved, unmarked) {

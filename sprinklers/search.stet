@@ -25,9 +25,7 @@ pub fn fit(site: Site, window: Window, attempts: Attempts) -> Fit {
 
   // On a long mainline, looking for reasons takes far longer than an attempt does.
   first_attempt = best_timetable(site, window, attempts: 1)
-  if gives(first_attempt, site.zones.map(zone => zone.needs.total)) {
-    return Fit { timetable: first_attempt, reasons: [] }
-  }
+  if waters_all(site, first_attempt) { return Fit { timetable: first_attempt, reasons: [] } }
 
   found = diagnosis.find_reasons(site, window)
   timetable = if is_overcrowded(found) {
@@ -44,6 +42,13 @@ pub fn fit(site: Site, window: Window, attempts: Attempts) -> Fit {
 // goal.
 fn is_overcrowded(found: [Reason]) -> Bool {
   found.any(reason => reason is :too_much_water(_) | :too_many_turns(_, _))
+}
+
+pub fn waters_all(site: Site, timetable: [List<Run>]) -> Bool {
+  proved require rules.is_countable(timetable) and timetable.size == site.zones.size
+  claim result == rules.is_complete(site, timetable)
+
+  gives(timetable, site.zones.map(zone => zone.needs.total))
 }
 
 // Whether each zone gets at least that many minutes.
