@@ -647,3 +647,18 @@ test "marking a zone that already goes first costs no water" with scenarios {
     expect run_command("--summary", input: input) == CommandResult { exit_code: 0, stdout }
   })
 }
+
+test "priorities don't spoil a night that fits without them" with scenarios {
+  with_park(_ => {
+    zones = ["A, main, 40, 20, 30, 15, 1", "B, main, 30, 15, 20, 30, 2", "C, main, 40, 20, 5, 0, 4"]
+    input = job_file("22:55", 40, zones)
+    stdout = """
+      Priority  Asked  Gets  Zone
+             1     20    20  A
+             2     15    15  B
+             4     20    20  C
+
+      """
+    expect run_command("--summary", input: input) == CommandResult { exit_code: 0, stdout }
+  })
+}
