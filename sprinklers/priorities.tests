@@ -97,3 +97,21 @@ test "a marked night that only just fits loses nothing to a zone that asks for a
     }
   }
 }
+
+test "a night that only just fits with no priorities fits with them, with or without a mark" {
+  set_time_limit(120s)
+
+  (attempts, is_marked) = (each(2, 10, 40), each(false, true))
+  for seed in 0..300 {
+    var site = small_park(seed), unranked = with_priorities(site, [5])
+    if is_marked {
+      (site, unranked) = (with_first(site, 0), with_first(unranked, 0))
+    }
+
+    window = tightest_window(unranked, attempts)
+    expect plan(site, window, attempts).verdict == :complete
+
+    site.add_zone("field", "main", needs(12, window, window, 0), priority: 9)
+    expect_no_zone_loses(site, window, attempts)
+  }
+}
