@@ -46,9 +46,14 @@ pub fn add_zones(
   })
 
   opened = keep_mark(step, served)
-  if opened is some(timetable) and search.waters_all(step.job, timetable) { return timetable }
-  if search.waters_all(step.job, unmarked) and opens(step.job, step.window, unmarked) {
-    return copy unmarked
+
+  // A search for a slightly different job may have been luckier.
+  found: List<List<List<Run>>?> = [opened, copy unmarked, plain.unranked, step.unranked]
+  for candidate in found {
+    timetable = candidate else continue
+    if search.waters_all(step.job, timetable) and opens(step.job, step.window, timetable) {
+      return timetable
+    }
   }
 
   if opened is some(timetable) {

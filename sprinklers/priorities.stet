@@ -32,14 +32,30 @@ pub fn serve(site: Site, window: Window, attempts: Attempts, whole: Fit) -> List
     (step.unmarked(), step)
   })
 
-  var unmarked = List<List<Run>>(), timetable = List<List<Run>>()
+  // `in_turn` is what serving the priorities in turn gives by itself, `unmarked` is the plan for
+  // the zones so far with no mark, and `timetable` is their plan with it.
+  var in_turn = List<List<Run>>(), unmarked = List<List<Run>>(), timetable = List<List<Run>>()
   for (plain, marked) in pairs {
-    unmarked = plain.add_zones(with_empty_rows(plain.job, plain.priority, unmarked))
-    served = with_empty_rows(marked.job, marked.priority, timetable)
-    timetable = opening.add_zones(marked, plain, served, unmarked)
+    in_turn = plain.add_zones(with_empty_rows(plain, in_turn))
+    unmarked = mended(plain, with_empty_rows(plain, unmarked), in_turn)
+    timetable = opening.add_zones(marked, plain, with_empty_rows(plain, timetable), unmarked)
   }
 
   timetable
+}
+
+// Returns `in_turn`, unless that spoils a night that fits without its priorities, or takes minutes
+// from zones that were `served` by such a night at an earlier step.
+fn mended(step: Step, served: [List<Run>], in_turn: [List<Run>]) -> List<List<Run>> {
+  proved require served.size == step.job.zones.size and rules.is_countable(served)
+  proved require rules.is_sound(step.job, step.window, in_turn)
+  claim never panics
+  claim terminates
+  claim rules.is_sound(step.job, step.window, result)
+
+  if step.unranked is some(full) and not search.waters_all(step.job, in_turn) { return full }
+  if search.gives(in_turn, rules.minutes_by_zone(served)) { return copy in_turn }
+  step.add_zones(served)
 }
 
 // The zones that come before one of the site's priorities are those down to the previous one.
@@ -60,19 +76,21 @@ proof fn counts_served(zones: [Zone], priorities: [Priority], at: Int) {
     }
 }
 
-// Turns a timetable for the zones that are more important than `priority` into one for the whole
-// site, whose other zones stay off.
-fn with_empty_rows(site: Site, priority: Priority, timetable: [List<Run>]) -> List<List<Run>> {
-  proved require timetable.size == site.zones.count(zone => zone.priority < priority)
+// Turns a timetable for the zones that are more important than the step's into one for its whole
+// job, whose other zones stay off.
+fn with_empty_rows(step: Step, timetable: [List<Run>]) -> List<List<Run>> {
+  proved require timetable.size == step.job.zones.count(zone => zone.priority < step.priority)
   proved require rules.is_countable(timetable)
-  claim result.size == site.zones.size and rules.is_countable(result)
-  claim every at, runs in result { runs.is_empty() or site.zones[at].priority < priority }
+  claim result.size == step.job.zones.size and rules.is_countable(result)
+  claim every at, runs in result {
+    runs.is_empty() or step.job.zones[at].priority < step.priority
+  }
 
   var rows = List<List<Run>>(), next = 0
-  for at, zone in site.zones {
-    invariant next == site.zones[..at].count(each => each.priority < priority)
+  for at, zone in step.job.zones {
+    invariant next == step.job.zones[..at].count(each => each.priority < step.priority)
 
-    if zone.priority < priority {
+    if zone.priority < step.priority {
       rows.push(timetable[next])
       next += 1
     } else {

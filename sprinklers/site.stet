@@ -197,6 +197,11 @@ pub fn Site.mark_first(edit self, name: Str) fails MarkError {
 
 pub fn Site.unmarked(self) -> Site { Site { ..self, first: none } }
 
+// Returns the site as it would be if no zone had been given a priority.
+internal fn Site.unranked(self) -> Site {
+  Site { ..self, zones: @zones.map(zone => Zone { ..zone, priority: default_priority }) }
+}
+
 // Returns the site as it would be without the zones that are less important than this.
 pub fn Site.down_to(self, priority: Priority) -> Site {
   claim result.pipes == @pipes and result.zones == @zones.filter(zone => zone.priority <= priority)

@@ -5,17 +5,23 @@ import ./dispatch
 import ./rules { Run, Window }
 import ./search { Attempts }
 import ./sharing
-import ./site { Priority, Site }
+import ./site { Priority, Site, default_priority }
 
-// `job` has the zones down to `priority`, and `nearest` is what `search.fit` found for it.
+// `job` has the zones down to `priority`, and `nearest` is what `search.fit` found for it. If that
+// falls short, `unranked` has any timetable that waters the job in full with its priorities left
+// out.
 pub type Step {
   pub readonly job: Site,
   pub readonly window: Window,
   pub readonly attempts: Attempts,
   pub readonly priority: Priority,
   pub readonly nearest: List<List<Run>>,
+  pub readonly unranked: List<List<Run>>?,
 }
   claim rules.is_sound(@job, @window, @nearest)
+  claim if @unranked is some(timetable) {
+    rules.is_sound(@job, @window, timetable) and rules.is_complete(@job, timetable)
+  }
 
 pub fn Step.new(
   take job: Site,
@@ -27,7 +33,32 @@ pub fn Step.new(
   proved require rules.is_sound(job, window, fit.timetable)
   claim identical(result.job, old job) and result.window == window and result.priority == priority
 
-  Step { job, window, attempts, priority, nearest: fit.timetable }
+  unranked = fit_unranked(job, window, attempts, fit)
+  Step { job, window, attempts, priority, nearest: fit.timetable, unranked }
+}
+
+// The attempts at sharing may happen to water everything, and they depend on the priorities. So
+// this makes just those that the job would get with none.
+fn fit_unranked(
+  job: Site,
+  window: Window,
+  attempts: Attempts,
+  fit: search.Fit,
+) -> List<List<Run>>? {
+  proved require rules.is_sound(job, window, fit.timetable)
+  claim never panics
+  claim terminates
+  claim if result is some(timetable) {
+    rules.is_sound(job, window, timetable) and rules.is_complete(job, timetable)
+  }
+
+  is_undecided = fit.reasons.is_empty() and not search.waters_all(job, fit.timetable)
+  if not is_undecided or job.priorities().size == 1 { return none }
+
+  no_runs = List.filled(job.zones.size, List<Run>())
+  timetable =
+    sharing.share_out(job.unranked(), window, attempts, default_priority, no_runs, fit.timetable)
+  if search.waters_all(job, timetable) { timetable } else { none }
 }
 
 pub fn Step.unmarked(self) -> Step {

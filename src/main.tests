@@ -662,3 +662,43 @@ test "priorities don't spoil a night that fits without them" with scenarios {
     expect run_command("--summary", input: input) == CommandResult { exit_code: 0, stdout }
   })
 }
+
+// Some of the more important zones fit by themselves only with their priorities left out. But
+// serving them in turn has made that up by the end, so the timetable needn't change.
+test "an unmarked night keeps its recorded timetable if that breaks no rule" with scenarios {
+  with_park(_ => {
+    zones = [
+      "West rough, far, 10, 60, 30, 10, 9",
+      "E, near, 10, 40, 10, 0, 1",
+      "D, near, 45, 30, 5, 20, 1",
+      "A, near, 55, 10, 20, 59, 2",
+      "B, near, 25, 45, 15, 30, 1",
+      "East rough, far, 10, 140, 140, 0, 8",
+      "F, near, 35, 20, 30, 30, 3",
+      "C, near, 50, 20, 30, 30, 1",
+    ]
+    input = job_file("00:20", 70, zones, branches: [("near", 60), ("far", 10)])
+    expect run_command("", input: input).stdout.starts_with("""
+      On     Off    Min  Zone
+      22:00  22:10   10  E
+      22:00  22:05    5  D
+      22:00  00:20  140  East rough
+      22:05  22:20   15  B
+      22:10  22:30   20  F
+      22:20  22:30   10  E
+      22:30  22:35    5  D
+      22:31  22:41   10  E
+      22:35  22:55   20  C
+      22:42  22:52   10  E
+      22:55  23:00    5  D
+      23:00  23:10   10  A
+      23:10  23:25   15  B
+      23:25  23:30    5  D
+      23:50  23:55    5  D
+      23:55  00:10   15  B
+      00:15  00:20    5  D
+
+
+      """)
+  })
+}
