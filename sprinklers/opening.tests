@@ -177,3 +177,42 @@ test "a fully watered night stays so if any zone that already opens it is marked
 
   expect tried >= 400
 }
+
+fn minutes(night: Plan) -> List<rules.NightMinutes> { rules.minutes_by_zone(night.timetable) }
+
+test "room is looked for again if a more important zone gets more with no mark" {
+  (seed, marked, window, attempts) = each((1280, 4, 38, 2), (2368, 4, 36, 5), (3039, 2, 16, 5))
+  expect plan(with_first(small_park(seed), marked), window, attempts).mark_set_aside is none
+  expect_no_mark_costs_more_important_zones(small_park(seed), window, attempts)
+}
+
+test "if the two rules clash, no zone loses a minute to a less important one" {
+  zones = [
+    needs(10, 10, 2, 0),
+    needs(5, 6, 5, 4),
+    needs(9, 14, 1, 6),
+    needs(4, 5, 1, 8),
+    needs(10, 14, 7, 6),
+  ]
+  site = with_first(with_priorities(on_one_pipe(12, zones), [1, 1, 1, 2, 3]), 3)
+  expect minutes(plan(site.down_to(2), 15, 4)) == [8, 5, 2, 2]
+  expect minutes(plan(site.unmarked(), 15, 4)) == [7, 6, 2, 2, 0]
+  expect minutes(plan(site, 15, 4)) == [8, 5, 2, 2, 0]
+}
+
+test "a mark is set aside for a new timetable, if that keeps both rules" {
+  zones = [
+    needs(5, 9, 7, 6),
+    needs(3, 10, 7, 1),
+    needs(3, 3, 1, 5),
+    needs(7, 13, 8, 2),
+    needs(4, 11, 4, 8),
+    needs(10, 7, 4, 8),
+  ]
+  site = with_first(with_priorities(on_one_pipe(12, zones), [1, 1, 1, 1, 2, 3]), 4)
+  expect minutes(plan(site.down_to(2), 16, 10)) == [8, 9, 3, 11, 5]
+  expect minutes(plan(site.unmarked(), 16, 10)) == [8, 10, 3, 11, 4, 0]
+
+  night = plan(site, 16, 10)
+  expect minutes(night) == [8, 10, 3, 11, 5, 0] and night.mark_set_aside == "zone 4"
+}
