@@ -35,27 +35,33 @@ pub fn add_zones(
   claim never panics
   claim terminates
   claim rules.is_sound_unmarked(step.job, step.window, result)
+  claim rules.has_opening_run(step.job, step.window, result) or step.job.outranks_first()
+  claim if rules.is_complete(step.job, unmarked)
+      and (every at, zone in step.job.zones { rules.watered(served[at]) <= zone.needs.total }) {
+    (every at, zone in step.job.zones {
+      if step.job.outranks_mark(at) { rules.watered(result[at]) >= zone.needs.total }
+    })
+      and (rules.is_complete(step.job, result)
+        or rules.has_opening_run(step.job, step.window, result))
+  }
+
+  claim if rules.is_complete(step.job, unmarked)
+      and rules.has_opening_run(step.job, step.window, unmarked) {
+    rules.is_complete(step.job, result) and rules.has_opening_run(step.job, step.window, result)
+  }
 
   marked = step.job.first else return copy unmarked
   if dispatch.goals(step.job, step.window)[marked] == 0 { return copy unmarked }
 
-  // A more important zone may get more with no mark than it has been served so far.
-  owed = List.filled_by(served.size, at => {
-    gets_as_much = rules.minutes_watered(unmarked[at]) >= rules.minutes_watered(served[at])
-    if step.job.outranks_mark(at) and gets_as_much { unmarked[at] } else { served[at] }
-  })
+  opened = keep_mark(step, marked, served)
+  if opened is some(timetable) and does_everything(step, timetable) { return timetable }
 
-  opened = keep_mark(step, served)
+  // The search with no mark, or with no priorities, may have been luckier.
+  if does_everything(step, unmarked) { return copy unmarked }
+  if plain.unranked is some(timetable) and does_everything(step, timetable) { return timetable }
+  if step.unranked is some(timetable) { return timetable }
 
-  // A search for a slightly different job may have been luckier.
-  found: List<List<List<Run>>?> = [opened, copy unmarked, plain.unranked, step.unranked]
-  for candidate in found {
-    timetable = candidate else continue
-    if search.waters_all(step.job, timetable) and opens(step.job, step.window, timetable) {
-      return timetable
-    }
-  }
-
+  owed = owed_runs(step.job, served, unmarked)
   if opened is some(timetable) {
     if spares(step.job, timetable, unmarked) { return timetable }
     if add_after_moving(step, owed) is some(moved) and spares(step.job, moved, unmarked) {
@@ -70,10 +76,35 @@ pub fn add_zones(
   add_after_moving(plain, owed) else opened else plain.add_zones(served)
 }
 
+// Whether every zone gets its total, and the marked one its opening run.
+fn does_everything(step: Step, timetable: [List<Run>]) -> Bool {
+  proved require timetable.size == step.job.zones.size and rules.is_countable(timetable)
+
+  search.waters_all(step.job, timetable) and opens(step.job, step.window, timetable)
+}
+
+// Each zone is owed what it was `served`. One that's more important than the marked zone is also
+// owed what it gets `unmarked`, which may be more. The runs needn't fit together.
+fn owed_runs(site: Site, served: [List<Run>], unmarked: [List<Run>]) -> List<List<Run>> {
+  proved require served.size == site.zones.size and rules.is_countable(served)
+  proved require unmarked.size == site.zones.size and rules.is_countable(unmarked)
+  claim result.size == site.zones.size and rules.is_countable(result)
+
+  List.filled_by(served.size, at => {
+    gets_as_much = rules.minutes_watered(unmarked[at]) >= rules.minutes_watered(served[at])
+    if site.outranks_mark(at) and gets_as_much { unmarked[at] } else { served[at] }
+  })
+}
+
 // Whether each zone that's more important than the marked one gets as much as it does `unmarked`.
 fn spares(site: Site, timetable: [List<Run>], unmarked: [List<Run>]) -> Bool {
   proved require timetable.size == site.zones.size and rules.is_countable(timetable)
   proved require unmarked.size == site.zones.size and rules.is_countable(unmarked)
+  claim result == every at, runs in unmarked {
+    if site.outranks_mark(at) { rules.watered(timetable[at]) >= rules.watered(runs) }
+  }
+
+  claim result or site.outranks_first()
 
   for at, minutes in rules.minutes_by_zone(unmarked) {
     if site.outranks_mark(at) and rules.minutes_watered(timetable[at]) < minutes { return false }
@@ -84,15 +115,24 @@ fn spares(site: Site, timetable: [List<Run>], unmarked: [List<Run>]) -> Bool {
 
 // Adds the step's zones with the opening run. Returns none if there's no room for that run, which
 // is only looked for here at the step that adds the marked zone.
-fn keep_mark(step: Step, served: [List<Run>]) -> List<List<Run>>? {
+fn keep_mark(step: Step, marked: Size, served: [List<Run>]) -> List<List<Run>>? {
+  proved require step.job.first == marked
   proved require served.size == step.job.zones.size and rules.is_countable(served)
   claim never panics
   claim terminates
-  claim if result is some(timetable) { rules.is_sound(step.job, step.window, timetable) }
+  claim if result is some(timetable) {
+    rules.is_sound(step.job, step.window, timetable)
+  } else {
+    step.job.outranks_first()
+  }
 
-  if step.fits() or opens(step.job, step.window, served) { return step.add_zones(served) }
-  if step.job.zones[try step.job.first].priority < step.priority { return none }
-  add_after_moving(step, served)
+  priority = step.job.zones[marked].priority
+  is_outranked = step.job.zones.any(zone => zone.priority < priority)
+  if not is_outranked or step.fits() or opens(step.job, step.window, served) {
+    return step.add_zones(served)
+  }
+
+  if priority == step.priority { add_after_moving(step, served) } else { none }
 }
 
 // Moves the runs that are `owed` out of the way of each other and of any opening run, and then adds
@@ -101,11 +141,7 @@ fn add_after_moving(step: Step, owed: [List<Run>]) -> List<List<Run>>? {
   proved require owed.size == step.job.zones.size and rules.is_countable(owed)
   claim never panics
   claim terminates
-  claim if result is some(timetable) {
-    rules.is_sound(step.job, step.window, timetable)
-  } else {
-    any runs in owed { runs.size > 0 }
-  }
+  claim if result is some(timetable) { rules.is_sound(step.job, step.window, timetable) }
 
   // Keeping some of the runs suits crowded branches, and moving them all suits a crowded supply.
   var timetable = try (move_runs(step.job, step.window, step.attempts, owed, keeps_some: true)

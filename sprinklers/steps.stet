@@ -31,6 +31,8 @@ pub fn Step.new(
   fit: search.Fit,
 ) -> Step {
   proved require rules.is_sound(job, window, fit.timetable)
+  claim never panics
+  claim terminates
   claim identical(result.job, old job) and result.window == window and result.priority == priority
 
   unranked = fit_unranked(job, window, attempts, fit)
@@ -56,12 +58,35 @@ fn fit_unranked(
   if not is_undecided or job.priorities().size == 1 { return none }
 
   no_runs = List.filled(job.zones.size, List<Run>())
+  unranked = job.unranked()
+  proof priorities_are_ignored(job, unranked, window, fit.timetable)
   timetable =
-    sharing.share_out(job.unranked(), window, attempts, default_priority, no_runs, fit.timetable)
+    sharing.share_out(unranked, window, attempts, default_priority, no_runs, fit.timetable)
+  proof priorities_are_ignored(unranked, job, window, timetable)
   if search.waters_all(job, timetable) { timetable } else { none }
 }
 
+// A timetable that's sound for a site is sound whatever its zones' priorities.
+proof fn priorities_are_ignored(site: Site, other: Site, window: Int, timetable: [List<Run>]) {
+  require other.pipes == site.pipes and other.first == site.first
+  require other.zones.size == site.zones.size
+  require every at, zone in site.zones {
+    other.zones[at].pipe == zone.pipe and other.zones[at].needs == zone.needs
+  }
+
+  require rules.is_sound(site, window, timetable)
+  claim rules.is_sound(other, window, timetable)
+
+  prove every minute in 0..window {
+    every pipe in 0..site.pipes.size {
+      rules.load(other, timetable, pipe, minute) == rules.load(site, timetable, pipe, minute)
+    }
+  }
+}
+
 pub fn Step.unmarked(self) -> Step {
+  claim never panics
+  claim terminates
   claim result.is_unmarked(self)
 
   if @job.first is none { return self }
@@ -70,10 +95,11 @@ pub fn Step.unmarked(self) -> Step {
 }
 
 pub spec fn Step.is_unmarked(self, marked: Step) -> Bool {
-  @job.pipes == marked.job.pipes
-    and @job.zones == marked.job.zones
+  identical(@job.pipes, marked.job.pipes)
+    and identical(@job.zones, marked.job.zones)
     and @job.first is none
     and @window == marked.window
+    and @priority == marked.priority
 }
 
 // Whether `nearest` gives every zone all that it could get alone.
