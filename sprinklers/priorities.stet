@@ -2,7 +2,8 @@
 //
 // The zones are added a priority at a time, and never take a minute from those before them. Each
 // step is planned just as if its zones were the whole job. So whatever a zone would get with the
-// less important zones left out, it gets at least that with them in.
+// less important zones left out, it gets at least that with them in. For that to stay true, any
+// choice between timetables has to be made at every step, and not just for the whole job.
 
 import parallel
 import ./dispatch
