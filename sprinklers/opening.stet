@@ -135,13 +135,29 @@ fn keep_mark(step: Step, marked: Size, served: [List<Run>]) -> List<List<Run>>? 
   if priority == step.priority { add_after_moving(step, served) } else { none }
 }
 
-// Moves the runs that are `owed` out of the way of each other and of any opening run, and then adds
-// the step's zones. Returns none if it finds no way to do that without losing a minute of them.
+// Adds the step's zones around the runs that are `owed`, if there's room for all of those.
 fn add_after_moving(step: Step, owed: [List<Run>]) -> List<List<Run>>? {
   proved require owed.size == step.job.zones.size and rules.is_countable(owed)
   claim never panics
   claim terminates
   claim if result is some(timetable) { rules.is_sound(step.job, step.window, timetable) }
+
+  step.add_zones(try make_room(step, owed))
+}
+
+// Moves the runs that are `owed` out of the way of each other and of any opening run. Returns none
+// if it finds no way to do that without losing a minute of them.
+fn make_room(step: Step, owed: [List<Run>]) -> List<List<Run>>? {
+  proved require owed.size == step.job.zones.size and rules.is_countable(owed)
+  claim never panics
+  claim terminates
+  claim if result is some(moved) {
+    moved.size == owed.size and rules.is_countable(moved) and every at, zone in step.job.zones {
+      if zone.priority < step.priority { rules.watered(moved[at]) >= rules.watered(owed[at]) }
+    }
+  } else {
+    any runs in owed { runs.size > 0 }
+  }
 
   // Keeping some of the runs suits crowded branches, and moving them all suits a crowded supply.
   var timetable = try (move_runs(step.job, step.window, step.attempts, owed, keeps_some: true)
@@ -150,7 +166,7 @@ fn add_after_moving(step: Step, owed: [List<Run>]) -> List<List<Run>>? {
     if step.job.zones[at].priority >= step.priority { runs.clear() }
   }
 
-  step.add_zones(timetable)
+  timetable
 }
 
 // Looks for a timetable that gives each zone as many minutes as `served` does. With `keeps_some`,
