@@ -159,7 +159,7 @@ The last two may be about just the first part of the night, when soak pauses for
 
 The planner goes through the night a minute at a time, and gives the water to the zones with the least time to spare. If some are left short, it tries again in their favor. A night of 2,000 zones takes well under a second if the first attempt fits, and about 10 seconds if all 200 are needed. That can double or triple if they're spread along a mainline of thousands of pipes.
 
-If the night still doesn't fit, it adds the zones a priority at a time. It gives each zone a fair target from the water that its pipes can carry, and corrects the targets after each attempt. A course of 108 zones takes about a second, and an overcrowded night of 2,000 zones in four priorities under 10 seconds. One with a 24-hour window, which needed every attempt at every priority, took 30 seconds on four cores. A marked job that doesn't fit is also planned with no mark, and takes up to about twice as long: 7 seconds for that overcrowded night, and 36 for the 24-hour one.
+If the night still doesn't fit, it adds the zones a priority at a time. It gives each zone a fair target from the water that its pipes can carry, and corrects the targets after each attempt. A course of 108 zones takes about a second, and an overcrowded night of 2,000 zones in four priorities under 10 seconds. The slowest such job that was tried took 43 seconds on four cores: it had a 24-hour window, and needed every attempt at every priority. A marked job that doesn't fit is also planned with no mark, and takes up to about twice as long: 7 seconds for that overcrowded night, and 54 for the slowest that was tried.
 
 ## How sure it is
 
