@@ -159,7 +159,7 @@ test "a short night is usually shared as fairly as any timetable could share it"
   expect short == 269 and fairest >= 262 and smallest_is_best >= 267
 }
 
-test "a mark is set aside only if no timetable has room for its opening run" {
+test "on these tiny sites, the planner finds room for the opening run whenever there is any" {
   set_time_limit(120s)
 
   var opened = 0, clashes = 0, missed = 0

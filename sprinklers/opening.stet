@@ -34,12 +34,12 @@ pub fn add_zones(
   proved require served.size == step.job.zones.size and rules.is_countable(served)
   claim never panics
   claim terminates
-  claim rules.is_sound_unmarked(step.job, step.window, result)
+  claim rules.is_sound_apart_from_mark(step.job, step.window, result)
   claim rules.has_opening_run(step.job, step.window, result) or step.job.outranks_first()
   claim if rules.is_complete(step.job, unmarked)
       and (every at, zone in step.job.zones { rules.watered(served[at]) <= zone.needs.total }) {
     (every at, zone in step.job.zones {
-      if step.job.outranks_mark(at) { rules.watered(result[at]) >= zone.needs.total }
+      if step.job.is_above_mark(at) { rules.watered(result[at]) >= zone.needs.total }
     })
       and (rules.is_complete(step.job, result)
         or rules.has_opening_run(step.job, step.window, result))
@@ -92,7 +92,7 @@ fn owed_runs(site: Site, served: [List<Run>], unmarked: [List<Run>]) -> List<Lis
 
   List.filled_by(served.size, at => {
     gets_as_much = rules.minutes_watered(unmarked[at]) >= rules.minutes_watered(served[at])
-    if site.outranks_mark(at) and gets_as_much { unmarked[at] } else { served[at] }
+    if site.is_above_mark(at) and gets_as_much { unmarked[at] } else { served[at] }
   })
 }
 
@@ -101,13 +101,13 @@ fn spares(site: Site, timetable: [List<Run>], unmarked: [List<Run>]) -> Bool {
   proved require timetable.size == site.zones.size and rules.is_countable(timetable)
   proved require unmarked.size == site.zones.size and rules.is_countable(unmarked)
   claim result == every at, runs in unmarked {
-    if site.outranks_mark(at) { rules.watered(timetable[at]) >= rules.watered(runs) }
+    if site.is_above_mark(at) { rules.watered(timetable[at]) >= rules.watered(runs) }
   }
 
   claim result or site.outranks_first()
 
   for at, minutes in rules.minutes_by_zone(unmarked) {
-    if site.outranks_mark(at) and rules.minutes_watered(timetable[at]) < minutes { return false }
+    if site.is_above_mark(at) and rules.minutes_watered(timetable[at]) < minutes { return false }
   }
 
   true
@@ -128,7 +128,7 @@ fn keep_mark(step: Step, marked: Size, served: [List<Run>]) -> List<List<Run>>? 
 
   priority = step.job.zones[marked].priority
   is_outranked = step.job.zones.any(zone => zone.priority < priority)
-  if not is_outranked or step.fits() or opens(step.job, step.window, served) {
+  if not is_outranked or step.meets_goals() or opens(step.job, step.window, served) {
     return step.add_zones(served)
   }
 

@@ -85,7 +85,7 @@ fn expect_mark_works(site: Site, window: Window, marked: Size) {
 
 type ShortWindow = Int where 1 <= it <= 90
 
-test "a marked zone opens the night or changes nothing, and the reasons stay the same" (
+test "a marked zone that can run opens the night or is set aside, and the reasons stay the same" (
   sketch: Sketch,
   window: ShortWindow,
   marked: u8,

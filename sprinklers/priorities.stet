@@ -18,7 +18,7 @@ pub fn serve(site: Site, window: Window, attempts: Attempts, whole: Fit) -> List
   proved require rules.is_sound(site, window, whole.timetable)
   claim never panics
   claim terminates
-  claim rules.is_sound_unmarked(site, window, result)
+  claim rules.is_sound_apart_from_mark(site, window, result)
   claim rules.has_opening_run(site, window, result) or site.outranks_first()
 
   if search.gives(whole.timetable, dispatch.goals(site, window)) { return whole.timetable }
@@ -39,7 +39,7 @@ pub fn serve(site: Site, window: Window, attempts: Attempts, whole: Fit) -> List
     invariant if at == 0 {
       timetable.is_empty()
     } else {
-      rules.is_sound_unmarked(site.down_to(priorities[at - 1]), window, timetable)
+      rules.is_sound_apart_from_mark(site.down_to(priorities[at - 1]), window, timetable)
         and (rules.has_opening_run(site.down_to(priorities[at - 1]), window, timetable)
           or site.outranks_first())
     }

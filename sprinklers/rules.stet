@@ -173,11 +173,11 @@ pub spec fn is_countable(timetable: [List<Run>]) -> Bool {
 
 // What holds of every timetable that the planner tries.
 pub spec fn is_sound(site: Site, window: Int, timetable: [List<Run>]) -> Bool {
-  is_sound_unmarked(site, window, timetable) and has_opening_run(site, window, timetable)
+  is_sound_apart_from_mark(site, window, timetable) and has_opening_run(site, window, timetable)
 }
 
-// What still holds if the mark is set aside.
-pub spec fn is_sound_unmarked(site: Site, window: Int, timetable: [List<Run>]) -> Bool {
+// All of that but the opening run, which a timetable lacks if the mark was set aside.
+pub spec fn is_sound_apart_from_mark(site: Site, window: Int, timetable: [List<Run>]) -> Bool {
   is_safe(site, window, timetable)
     and withholds_nothing(site, window, timetable)
     and is_countable(timetable)

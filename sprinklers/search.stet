@@ -17,7 +17,8 @@ const jitter = 20
 pub data Fit { timetable: List<List<Run>>, reasons: List<Reason> }
 
 // Tries to water every zone in full. Priorities play no part in this, so they can't change the
-// timetable of a night that fits.
+// timetable of a night that it fits. If it falls short, sharing may still fit the night, and that
+// timetable does depend on them.
 pub fn fit(site: Site, window: Window, attempts: Attempts) -> Fit {
   claim never panics
   claim terminates

@@ -82,13 +82,13 @@ spec fn Site.has_zone(self, name: Str) -> Bool {
   any zone in @zones { zone.name == name }
 }
 
-// Some zone is more important than the marked one.
+// Some zone is more important than the marked one, so the mark may have to be set aside.
 pub spec fn Site.outranks_first(self) -> Bool {
   @first is some(marked) and any zone in @zones { zone.priority < @zones[marked].priority }
 }
 
 // Whether the zone at this position is more important than the marked one.
-internal fn Site.outranks_mark(self, at: Size) -> Bool {
+internal fn Site.is_above_mark(self, at: Size) -> Bool {
   require at < @zones.size
 
   @first is some(marked) and @zones[at].priority < @zones[marked].priority
@@ -195,6 +195,7 @@ pub fn Site.mark_first(edit self, name: Str) fails MarkError {
   @first = at
 }
 
+// Returns the site as it would be if no zone had been marked.
 pub fn Site.unmarked(self) -> Site { Site { ..self, first: none } }
 
 // Returns the site as it would be if no zone had been given a priority.

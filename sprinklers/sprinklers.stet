@@ -50,9 +50,12 @@ pub type Verdict =
 pub data Shortfall { zone: Text, missing_minutes: Int, priority: Priority = default_priority }
 
 // Plans a night that lasts `window` minutes. It tries up to `attempts` timetables, and stops at the
-// first that fits. If none does, it serves the zones in order of priority, with as many attempts
-// again for each, and those of one priority share their shortfall. The same arguments always give
-// the same plan.
+// first that fits. If none does, it serves the zones in order of priority, and those of one
+// priority share their shortfall. The same arguments always give the same plan.
+//
+// `attempts` limits each search, and not the whole plan. On a short night each priority has a
+// search to water everything so far, and one to share it out. It may have more, with the mark or
+// the priorities left out, and to make room for the opening run.
 //
 // A zone that's marked to go first opens the night with as long a run as it may have, unless it
 // overloads a pipe by itself, or the planner can't fit that run without costing a more important

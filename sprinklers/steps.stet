@@ -102,8 +102,8 @@ pub spec fn Step.is_unmarked(self, marked: Step) -> Bool {
     and @priority == marked.priority
 }
 
-// Whether `nearest` gives every zone all that it could get alone.
-pub fn Step.fits(self) -> Bool { search.gives(@nearest, dispatch.goals(@job, @window)) }
+// Whether `nearest` gives every zone all that it could get alone. That may be less than its total.
+pub fn Step.meets_goals(self) -> Bool { search.gives(@nearest, dispatch.goals(@job, @window)) }
 
 // `served` has the runs of the more important zones, and none of them gets fewer minutes in the
 // result. If the job has a mark, those runs have to leave room for the opening run.
@@ -113,6 +113,6 @@ pub fn Step.add_zones(self, served: [List<Run>]) -> List<List<Run>> {
   claim terminates
   claim rules.is_sound(@job, @window, result)
 
-  if @fits() { return @nearest }
+  if @meets_goals() { return @nearest }
   sharing.share_out(@job, @window, @attempts, @priority, served, @nearest)
 }
