@@ -7,7 +7,7 @@ import ./rules { Run, Window }
 import ./search { Attempts }
 import ./sharing
 import ./site { Site }
-import ./steps { Step }
+import ./steps { Stage, Step }
 
 // Whether the marked zone has its whole opening run. That's true too if no zone that can run is
 // marked.
@@ -22,58 +22,57 @@ pub fn opens(site: Site, window: Window, timetable: [List<Run>]) -> Bool {
     or dispatch.goals(site, window)[marked] == 0
 }
 
-// Adds the step's zones to those that are `served`, none of which loses a minute. `plain` is the
-// same step with no mark, and `unmarked` is the plan for its job.
-pub fn add_zones(
-  step: Step,
-  plain: Step,
-  served: [List<Run>],
-  unmarked: [List<Run>],
-) -> List<List<Run>> {
-  proved require plain.is_unmarked(step) and rules.is_sound(plain.job, plain.window, unmarked)
-  proved require served.size == step.job.zones.size and rules.is_countable(served)
+// Adds the stage's zones to those that are `served`, none of which loses a minute. `baseline` is
+// the plan for the same zones with no mark.
+pub fn add_zones(stage: Stage, served: [List<Run>], baseline: [List<Run>]) -> List<List<Run>> {
+  proved require rules.is_sound(stage.without_mark.job, stage.without_mark.window, baseline)
+  proved require served.size == stage.with_mark.job.zones.size and rules.is_countable(served)
+
+  spec job = stage.with_mark.job
+  spec window = stage.with_mark.window
   claim never panics
   claim terminates
-  claim rules.is_sound_apart_from_mark(step.job, step.window, result)
-  claim rules.has_opening_run(step.job, step.window, result) or step.job.outranks_first()
-  claim if rules.is_complete(step.job, unmarked)
-      and (every at, zone in step.job.zones { rules.watered(served[at]) <= zone.needs.total }) {
-    (every at, zone in step.job.zones {
-      if step.job.is_above_mark(at) { rules.watered(result[at]) >= zone.needs.total }
-    })
-      and (rules.is_complete(step.job, result)
-        or rules.has_opening_run(step.job, step.window, result))
+  claim rules.is_sound_apart_from_mark(job, window, result)
+  claim rules.has_opening_run(job, window, result) or job.outranks_first()
+  claim if rules.is_complete(job, baseline)
+      and (every at, zone in job.zones { rules.watered(served[at]) <= zone.needs.total }) {
+    (every at, zone in job.zones {
+      if job.is_above_mark(at) { rules.watered(result[at]) >= zone.needs.total }
+    }) and (rules.is_complete(job, result) or rules.has_opening_run(job, window, result))
   }
 
-  claim if rules.is_complete(step.job, unmarked)
-      and rules.has_opening_run(step.job, step.window, unmarked) {
-    rules.is_complete(step.job, result) and rules.has_opening_run(step.job, step.window, result)
+  claim if rules.is_complete(job, baseline) and rules.has_opening_run(job, window, baseline) {
+    rules.is_complete(job, result) and rules.has_opening_run(job, window, result)
   }
 
-  marked = step.job.first else return copy unmarked
-  if dispatch.goals(step.job, step.window)[marked] == 0 { return copy unmarked }
+  step = stage.with_mark
+  marked = step.job.first else return copy baseline
+  if dispatch.goals(step.job, step.window)[marked] == 0 { return copy baseline }
 
   opened = keep_mark(step, marked, served)
   if opened is some(timetable) and does_everything(step, timetable) { return timetable }
 
   // The search with no mark, or with no priorities, may have been luckier.
-  if does_everything(step, unmarked) { return copy unmarked }
-  if plain.unranked is some(timetable) and does_everything(step, timetable) { return timetable }
+  if does_everything(step, baseline) { return copy baseline }
+  if stage.without_mark.unranked is some(timetable) and does_everything(step, timetable) {
+    return timetable
+  }
+
   if step.unranked is some(timetable) { return timetable }
 
-  owed = owed_runs(step.job, served, unmarked)
+  owed = owed_runs(step.job, served, baseline)
   if opened is some(timetable) {
-    if spares(step.job, timetable, unmarked) { return timetable }
-    if add_after_moving(step, owed) is some(moved) and spares(step.job, moved, unmarked) {
+    if spares(step.job, timetable, baseline) { return timetable }
+    if add_after_moving(step, owed) is some(moved) and spares(step.job, moved, baseline) {
       return moved
     }
   }
 
-  if search.gives(unmarked, rules.minutes_by_zone(served)) { return copy unmarked }
+  if search.gives(baseline, rules.minutes_by_zone(served)) { return copy baseline }
 
   // The night is short even with no mark. If no timetable is found that gives each zone all that
   // it's owed, the minutes that were served come first.
-  add_after_moving(plain, owed) else opened else plain.add_zones(served)
+  add_after_moving(stage.without_mark, owed) else opened else stage.without_mark.add_zones(served)
 }
 
 // Whether every zone gets its total, and the marked one its opening run.
@@ -84,29 +83,29 @@ fn does_everything(step: Step, timetable: [List<Run>]) -> Bool {
 }
 
 // Each zone is owed what it was `served`. One that's more important than the marked zone is also
-// owed what it gets `unmarked`, which may be more. The runs needn't fit together.
-fn owed_runs(site: Site, served: [List<Run>], unmarked: [List<Run>]) -> List<List<Run>> {
+// owed what it gets in the `baseline`, which may be more. The runs needn't fit together.
+fn owed_runs(site: Site, served: [List<Run>], baseline: [List<Run>]) -> List<List<Run>> {
   proved require served.size == site.zones.size and rules.is_countable(served)
-  proved require unmarked.size == site.zones.size and rules.is_countable(unmarked)
+  proved require baseline.size == site.zones.size and rules.is_countable(baseline)
   claim result.size == site.zones.size and rules.is_countable(result)
 
   List.filled_by(served.size, at => {
-    gets_as_much = rules.minutes_watered(unmarked[at]) >= rules.minutes_watered(served[at])
-    if site.is_above_mark(at) and gets_as_much { unmarked[at] } else { served[at] }
+    gets_as_much = rules.minutes_watered(baseline[at]) >= rules.minutes_watered(served[at])
+    if site.is_above_mark(at) and gets_as_much { baseline[at] } else { served[at] }
   })
 }
 
-// Whether each zone that's more important than the marked one gets as much as it does `unmarked`.
-fn spares(site: Site, timetable: [List<Run>], unmarked: [List<Run>]) -> Bool {
+// Whether each zone that's more important than the marked one gets as much as in the `baseline`.
+fn spares(site: Site, timetable: [List<Run>], baseline: [List<Run>]) -> Bool {
   proved require timetable.size == site.zones.size and rules.is_countable(timetable)
-  proved require unmarked.size == site.zones.size and rules.is_countable(unmarked)
-  claim result == every at, runs in unmarked {
+  proved require baseline.size == site.zones.size and rules.is_countable(baseline)
+  claim result == every at, runs in baseline {
     if site.is_above_mark(at) { rules.watered(timetable[at]) >= rules.watered(runs) }
   }
 
   claim result or site.outranks_first()
 
-  for at, minutes in rules.minutes_by_zone(unmarked) {
+  for at, minutes in rules.minutes_by_zone(baseline) {
     if site.is_above_mark(at) and rules.minutes_watered(timetable[at]) < minutes { return false }
   }
 

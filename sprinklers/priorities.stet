@@ -11,7 +11,7 @@ import ./opening
 import ./rules { Run, Window }
 import ./search { Attempts, Fit }
 import ./site { Priority, Site, Zone }
-import ./steps { Step }
+import ./steps { Stage, Step }
 
 // `whole` is what `search.fit` found for the whole site.
 pub fn serve(site: Site, window: Window, attempts: Attempts, whole: Fit) -> List<List<Run>> {
@@ -26,16 +26,16 @@ pub fn serve(site: Site, window: Window, attempts: Attempts, whole: Fit) -> List
   // Each of the smaller jobs may take as long to fit as the whole one did, so they run side by
   // side.
   priorities = site.priorities()
-  pairs = parallel.filled_by(priorities.size, at => {
-    steps_for(site, window, attempts, priorities[at], whole)
+  stages = parallel.filled_by(priorities.size, at => {
+    stage_for(site, window, attempts, priorities[at], whole)
   })
 
-  // `in_turn` is what serving the priorities in turn gives by itself, `unmarked` is the plan for
+  // `in_turn` is what serving the priorities in turn gives by itself, `baseline` is the plan for
   // the zones so far with no mark, and `timetable` is their plan with it.
-  var in_turn = List<List<Run>>(), unmarked = List<List<Run>>(), timetable = List<List<Run>>()
-  for at, (plain, marked) in pairs {
+  var in_turn = List<List<Run>>(), baseline = List<List<Run>>(), timetable = List<List<Run>>()
+  for at, stage in stages {
     invariant in_turn.size == timetable.size and rules.is_countable(in_turn)
-    invariant unmarked.size == timetable.size and rules.is_countable(unmarked)
+    invariant baseline.size == timetable.size and rules.is_countable(baseline)
     invariant if at == 0 {
       timetable.is_empty()
     } else {
@@ -44,36 +44,35 @@ pub fn serve(site: Site, window: Window, attempts: Attempts, whole: Fit) -> List
           or site.outranks_first())
     }
 
-    prove identical(marked.job, site.down_to(priorities[at])) and marked.window == window
-    prove marked.priority == priorities[at] and plain.is_unmarked(marked)
+    step = stage.without_mark
+    prove identical(stage.with_mark.job, site.down_to(priorities[at]))
+    prove step.window == window and step.priority == priorities[at]
     proof counts_served(site.zones, priorities, at)
-    in_turn = plain.add_zones(with_empty_rows(plain, in_turn))
-    unmarked = mended(plain, with_empty_rows(plain, unmarked), in_turn)
-    timetable = opening.add_zones(marked, plain, with_empty_rows(plain, timetable), unmarked)
+    in_turn = step.add_zones(with_empty_rows(step, in_turn))
+    baseline = mended(step, with_empty_rows(step, baseline), in_turn)
+    timetable = opening.add_zones(stage, with_empty_rows(step, timetable), baseline)
   }
 
   timetable
 }
 
-// Returns the step that adds this priority, first with no mark and then with any that it has.
-fn steps_for(
+fn stage_for(
   site: Site,
   window: Window,
   attempts: Attempts,
   priority: Priority,
   whole: Fit,
-) -> (Step, Step) {
+) -> Stage {
   proved require rules.is_sound(site, window, whole.timetable)
   claim never panics
   claim terminates
-  claim identical(result.1.job, site.down_to(priority)) and result.0.is_unmarked(result.1)
-  claim result.1.window == window and result.1.priority == priority
+  claim identical(result.with_mark.job, site.down_to(priority))
+  claim result.with_mark.window == window and result.with_mark.priority == priority
 
   job = site.down_to(priority)
   is_last = site.zones.all(zone => zone.priority <= priority)
   fit = if is_last { whole } else { search.fit(job, window, attempts) }
-  step = Step.new(job, window, attempts, priority, fit)
-  (step.unmarked(), step)
+  Stage.new(job, window, attempts, priority, fit)
 }
 
 // Returns `in_turn`, unless that spoils a night that fits without its priorities, or takes minutes

@@ -23,7 +23,7 @@ pub type Step {
     rules.is_sound(@job, @window, timetable) and rules.is_complete(@job, timetable)
   }
 
-pub fn Step.new(
+fn Step.new(
   take job: Site,
   window: Window,
   attempts: Attempts,
@@ -84,24 +84,6 @@ proof fn priorities_are_ignored(site: Site, other: Site, window: Int, timetable:
   }
 }
 
-pub fn Step.unmarked(self) -> Step {
-  claim never panics
-  claim terminates
-  claim result.is_unmarked(self)
-
-  if @job.first is none { return self }
-  job = @job.unmarked()
-  Step.new(job, @window, @attempts, @priority, search.fit(job, @window, @attempts))
-}
-
-pub spec fn Step.is_unmarked(self, marked: Step) -> Bool {
-  identical(@job.pipes, marked.job.pipes)
-    and identical(@job.zones, marked.job.zones)
-    and @job.first is none
-    and @window == marked.window
-    and @priority == marked.priority
-}
-
 // Whether `nearest` gives every zone all that it could get alone. That may be less than its total.
 pub fn Step.meets_goals(self) -> Bool { search.gives(@nearest, dispatch.goals(@job, @window)) }
 
@@ -115,4 +97,33 @@ pub fn Step.add_zones(self, served: [List<Run>]) -> List<List<Run>> {
 
   if @meets_goals() { return @nearest }
   sharing.share_out(@job, @window, @attempts, @priority, served, @nearest)
+}
+
+// The two steps that add one priority: that of the job as it was given, and that of the same job
+// with no mark. They're the same until the marked zone is added.
+pub type Stage { pub readonly with_mark: Step, pub readonly without_mark: Step }
+  claim identical(@without_mark.job.pipes, @with_mark.job.pipes)
+  claim identical(@without_mark.job.zones, @with_mark.job.zones) and @without_mark.job.first is none
+  claim @without_mark.window == @with_mark.window and @without_mark.priority == @with_mark.priority
+
+// `job` has the zones down to `priority`, and `fit` is what `search.fit` found for it.
+pub fn Stage.new(
+  job: Site,
+  window: Window,
+  attempts: Attempts,
+  priority: Priority,
+  fit: search.Fit,
+) -> Stage {
+  proved require rules.is_sound(job, window, fit.timetable)
+  claim never panics
+  claim terminates
+  claim identical(result.with_mark.job, job)
+  claim result.with_mark.window == window and result.with_mark.priority == priority
+
+  with_mark = Step.new(job, window, attempts, priority, fit)
+  if job.first is none { return Stage { with_mark, without_mark: with_mark } }
+
+  unmarked = job.unmarked()
+  unmarked_fit = search.fit(unmarked, window, attempts)
+  Stage { with_mark, without_mark: Step.new(unmarked, window, attempts, priority, unmarked_fit) }
 }
