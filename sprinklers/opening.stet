@@ -9,19 +9,6 @@ import ./sharing
 import ./site { Site }
 import ./steps { Stage, Step }
 
-// Whether the marked zone has its whole opening run. That's true too if no zone that can run is
-// marked.
-pub fn opens(site: Site, window: Window, timetable: [List<Run>]) -> Bool {
-  proved require timetable.size == site.zones.size
-  claim result == rules.has_opening_run(site, window, timetable)
-
-  marked = site.first else return true
-  needs = site.zones[marked].needs
-  end = min(min(needs.longest_run, needs.total), window)
-  (timetable[marked].first() is some(run) and run.start == 0 and run.end == end)
-    or dispatch.goals(site, window)[marked] == 0
-}
-
 // Adds the stage's zones to those that are `served`, none of which loses a minute. `baseline` is
 // the plan for the same zones with no mark.
 pub fn add_zones(stage: Stage, served: [List<Run>], baseline: [List<Run>]) -> List<List<Run>> {
@@ -50,15 +37,8 @@ pub fn add_zones(stage: Stage, served: [List<Run>], baseline: [List<Run>]) -> Li
   if dispatch.goals(step.job, step.window)[marked] == 0 { return copy baseline }
 
   opened = keep_mark(step, marked, served)
-  if opened is some(timetable) and does_everything(step, timetable) { return timetable }
-
-  // The search with no mark, or with no priorities, may have been luckier.
-  if does_everything(step, baseline) { return copy baseline }
-  if stage.without_mark.unranked is some(timetable) and does_everything(step, timetable) {
-    return timetable
-  }
-
-  if step.unranked is some(timetable) { return timetable }
+  if opened is some(timetable) and step.is_full(timetable) { return timetable }
+  if step.full_timetable(baseline) is some(full) { return full }
 
   owed = owed_runs(step.job, served, baseline)
   if opened is some(timetable) {
@@ -73,13 +53,6 @@ pub fn add_zones(stage: Stage, served: [List<Run>], baseline: [List<Run>]) -> Li
   // The night is short even with no mark. If no timetable is found that gives each zone all that
   // it's owed, the minutes that were served come first.
   add_after_moving(stage.without_mark, owed) else opened else stage.without_mark.add_zones(served)
-}
-
-// Whether every zone gets its total, and the marked one its opening run.
-fn does_everything(step: Step, timetable: [List<Run>]) -> Bool {
-  proved require timetable.size == step.job.zones.size and rules.is_countable(timetable)
-
-  search.waters_all(step.job, timetable) and opens(step.job, step.window, timetable)
 }
 
 // Each zone is owed what it was `served`. One that's more important than the marked zone is also
@@ -127,7 +100,7 @@ fn keep_mark(step: Step, marked: Size, served: [List<Run>]) -> List<List<Run>>? 
 
   priority = step.job.zones[marked].priority
   is_outranked = step.job.zones.any(zone => zone.priority < priority)
-  if not is_outranked or step.meets_goals() or opens(step.job, step.window, served) {
+  if not is_outranked or step.meets_goals() or search.opens(step.job, step.window, served) {
     return step.add_zones(served)
   }
 

@@ -84,7 +84,7 @@ fn mended(step: Step, served: [List<Run>], in_turn: [List<Run>]) -> List<List<Ru
   claim terminates
   claim rules.is_sound(step.job, step.window, result)
 
-  if step.unranked is some(full) and not search.waters_all(step.job, in_turn) { return full }
+  if step.full_timetable(in_turn) is some(full) { return full }
   if search.gives(in_turn, rules.minutes_by_zone(served)) { return copy in_turn }
   step.add_zones(served)
 }

@@ -52,6 +52,19 @@ pub fn waters_all(site: Site, timetable: [List<Run>]) -> Bool {
   gives(timetable, site.zones.map(zone => zone.needs.total))
 }
 
+// Whether the marked zone has its whole opening run. That's true too if no zone that can run is
+// marked.
+pub fn opens(site: Site, window: Window, timetable: [List<Run>]) -> Bool {
+  proved require timetable.size == site.zones.size
+  claim result == rules.has_opening_run(site, window, timetable)
+
+  marked = site.first else return true
+  needs = site.zones[marked].needs
+  end = min(min(needs.longest_run, needs.total), window)
+  (timetable[marked].first() is some(run) and run.start == 0 and run.end == end)
+    or dispatch.goals(site, window)[marked] == 0
+}
+
 // Whether each zone gets at least that many minutes.
 pub fn gives(timetable: [List<Run>], minutes: [Int]) -> Bool {
   proved require rules.is_countable(timetable) and minutes.size == timetable.size

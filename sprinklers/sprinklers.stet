@@ -2,7 +2,6 @@
 
 pub module
 
-import ./opening
 import ./priorities
 import ./reasons
 import ./rules
@@ -100,7 +99,7 @@ pub fn plan(site: Site, window: Window, attempts: Attempts = default_attempts) -
     :impossible(found)
   }
 
-  mark_set_aside = if opening.opens(site, window, timetable) {
+  mark_set_aside = if search.opens(site, window, timetable) {
     none
   } else {
     site.first.map(marked => site.zones[marked].name)

@@ -7,16 +7,17 @@ import ./search { Attempts }
 import ./sharing
 import ./site { Priority, Site, default_priority }
 
-// `job` has the zones down to `priority`, and `nearest` is what `search.fit` found for it. If that
-// falls short, `unranked` has any timetable that waters the job in full with its priorities left
-// out.
+part unranked
+
+// `job` has the zones down to `priority`, and `nearest` is what `search.fit` found for it.
+// `unranked` has any full timetable that was found for it with its priorities left out.
 pub type Step {
   pub readonly job: Site,
   pub readonly window: Window,
   pub readonly attempts: Attempts,
   pub readonly priority: Priority,
-  pub readonly nearest: List<List<Run>>,
-  pub readonly unranked: List<List<Run>>?,
+  nearest: List<List<Run>>,
+  unranked: List<List<Run>>?,
 }
   claim rules.is_sound(@job, @window, @nearest)
   claim if @unranked is some(timetable) {
@@ -37,51 +38,6 @@ fn Step.new(
 
   unranked = fit_unranked(job, window, attempts, fit)
   Step { job, window, attempts, priority, nearest: fit.timetable, unranked }
-}
-
-// The attempts at sharing may happen to water everything, and they depend on the priorities. So
-// this makes just those that the job would get with none.
-fn fit_unranked(
-  job: Site,
-  window: Window,
-  attempts: Attempts,
-  fit: search.Fit,
-) -> List<List<Run>>? {
-  proved require rules.is_sound(job, window, fit.timetable)
-  claim never panics
-  claim terminates
-  claim if result is some(timetable) {
-    rules.is_sound(job, window, timetable) and rules.is_complete(job, timetable)
-  }
-
-  is_undecided = fit.reasons.is_empty() and not search.waters_all(job, fit.timetable)
-  if not is_undecided or job.priorities().size == 1 { return none }
-
-  no_runs = List.filled(job.zones.size, List<Run>())
-  unranked = job.unranked()
-  proof priorities_are_ignored(job, unranked, window, fit.timetable)
-  timetable =
-    sharing.share_out(unranked, window, attempts, default_priority, no_runs, fit.timetable)
-  proof priorities_are_ignored(unranked, job, window, timetable)
-  if search.waters_all(job, timetable) { timetable } else { none }
-}
-
-// A timetable that's sound for a site is sound whatever its zones' priorities.
-proof fn priorities_are_ignored(site: Site, other: Site, window: Int, timetable: [List<Run>]) {
-  require other.pipes == site.pipes and other.first == site.first
-  require other.zones.size == site.zones.size
-  require every at, zone in site.zones {
-    other.zones[at].pipe == zone.pipe and other.zones[at].needs == zone.needs
-  }
-
-  require rules.is_sound(site, window, timetable)
-  claim rules.is_sound(other, window, timetable)
-
-  prove every minute in 0..window {
-    every pipe in 0..site.pipes.size {
-      rules.load(other, timetable, pipe, minute) == rules.load(site, timetable, pipe, minute)
-    }
-  }
 }
 
 // Whether `nearest` gives every zone all that it could get alone. That may be less than its total.
@@ -120,10 +76,15 @@ pub fn Stage.new(
   claim identical(result.with_mark.job, job)
   claim result.with_mark.window == window and result.with_mark.priority == priority
 
-  with_mark = Step.new(job, window, attempts, priority, fit)
-  if job.first is none { return Stage { with_mark, without_mark: with_mark } }
+  if job.first is none {
+    step = Step.new(job, window, attempts, priority, fit)
+    return Stage { with_mark: step, without_mark: step }
+  }
 
   unmarked = job.unmarked()
-  unmarked_fit = search.fit(unmarked, window, attempts)
-  Stage { with_mark, without_mark: Step.new(unmarked, window, attempts, priority, unmarked_fit) }
+  without_mark =
+    Step.new(unmarked, window, attempts, priority, search.fit(unmarked, window, attempts))
+  unranked = reuse_unranked(job, without_mark) else fit_unranked(job, window, attempts, fit)
+  with_mark = Step { job, window, attempts, priority, nearest: fit.timetable, unranked }
+  Stage { with_mark, without_mark }
 }
