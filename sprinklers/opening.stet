@@ -1,5 +1,5 @@
 // Makes room for the marked zone's opening run among zones that are more important than it, or else
-// sets the mark aside.
+// sets the mark aside. The rules that are numbered here are those of NOTES.md.
 
 import random
 import ./dispatch { Aim }
@@ -11,7 +11,7 @@ import ./steps { Stage, Step }
 
 // Adds the stage's zones to those that are `served`, none of which loses a minute. `baseline` is
 // the plan for the same zones with no mark.
-pub fn add_zones(stage: Stage, served: [List<Run>], baseline: [List<Run>]) -> List<List<Run>> {
+pub fn plan_with_mark(stage: Stage, served: [List<Run>], baseline: [List<Run>]) -> List<List<Run>> {
   proved require rules.is_sound(stage.without_mark.job, stage.without_mark.window, baseline)
   proved require served.size == stage.with_mark.job.zones.size and rules.is_countable(served)
 
@@ -36,23 +36,106 @@ pub fn add_zones(stage: Stage, served: [List<Run>], baseline: [List<Run>]) -> Li
   marked = step.job.first else return copy baseline
   if dispatch.goals(step.job, step.window)[marked] == 0 { return copy baseline }
 
-  opened = keep_mark(step, marked, served)
-  if opened is some(timetable) and step.is_full(timetable) { return timetable }
-  if step.full_timetable(baseline) is some(full) { return full }
+  // The choices come best first. The first gives up nothing, the second some water of zones that
+  // are no more important than the marked one, and the third the mark. The last is for when rules 8
+  // and 11 clash.
+  opened = add_with_opening_run(step, marked, served)
+  water_everything(step, opened, baseline)
+    else keep_mark(step, opened, served, baseline)
+    else set_mark_aside(stage, served, baseline)
+    else keep_only_served(stage, opened, served)
+}
 
-  owed = owed_runs(step.job, served, baseline)
-  if opened is some(timetable) {
-    if spares(step.job, timetable, baseline) { return timetable }
-    if add_after_moving(step, owed) is some(moved) and spares(step.job, moved, baseline) {
-      return moved
-    }
+// Adds the step's zones with the opening run. Returns none if there's no room for that run, which
+// is only looked for here at the step that adds the marked zone.
+fn add_with_opening_run(step: Step, marked: Size, served: [List<Run>]) -> List<List<Run>>? {
+  proved require step.job.first == marked
+  proved require served.size == step.job.zones.size and rules.is_countable(served)
+  claim never panics
+  claim terminates
+  claim if result is some(timetable) {
+    rules.is_sound(step.job, step.window, timetable)
+  } else {
+    step.job.outranks_first()
+  }
+
+  priority = step.job.zones[marked].priority
+  is_outranked = step.job.zones.any(zone => zone.priority < priority)
+  if not is_outranked or step.meets_goals() or search.opens(step.job, step.window, served) {
+    return step.add_zones(served)
+  }
+
+  if priority == step.priority { add_after_moving(step, served) } else { none }
+}
+
+// Returns a timetable that waters everything and has the opening run. If the one that was `opened`
+// is short, the search with no mark (rule 11) or with no priorities (rule 9) may have been luckier.
+fn water_everything(
+  step: Step,
+  opened: List<List<Run>>?,
+  baseline: [List<Run>],
+) -> List<List<Run>>? {
+  proved require if opened is some(timetable) { rules.is_sound(step.job, step.window, timetable) }
+  proved require rules.is_sound_apart_from_mark(step.job, step.window, baseline)
+
+  if opened is some(timetable) and step.is_full(timetable) { return timetable }
+  step.full_timetable(baseline)
+}
+
+// Returns a timetable with the opening run that costs no more important zone a minute (rule 11). If
+// the one that was `opened` does cost them, room is looked for again, around all that they're owed.
+fn keep_mark(
+  step: Step,
+  opened: List<List<Run>>?,
+  served: [List<Run>],
+  baseline: [List<Run>],
+) -> List<List<Run>>? {
+  proved require if opened is some(timetable) { rules.is_sound(step.job, step.window, timetable) }
+  proved require served.size == step.job.zones.size and rules.is_countable(served)
+  proved require baseline.size == step.job.zones.size and rules.is_countable(baseline)
+  claim never panics
+  claim terminates
+  claim if result is some(kept) {
+    rules.is_sound(step.job, step.window, kept) and spares(step.job, kept, baseline)
+  } else {
+    opened is none or step.job.outranks_first()
+  }
+
+  timetable = try opened
+  if spares(step.job, timetable, baseline) { return timetable }
+  moved = try add_after_moving(step, owed_runs(step.job, served, baseline))
+  if spares(step.job, moved, baseline) { moved } else { none }
+}
+
+// Returns the baseline (rule 11), unless it takes back minutes that were `served` (rule 8). It then
+// looks for another timetable with no mark, around all that the zones are owed.
+fn set_mark_aside(stage: Stage, served: [List<Run>], baseline: [List<Run>]) -> List<List<Run>>? {
+  proved require rules.is_sound(stage.without_mark.job, stage.without_mark.window, baseline)
+  proved require served.size == baseline.size and rules.is_countable(served)
+  claim never panics
+  claim terminates
+  claim if result is some(timetable) {
+    rules.is_sound(stage.without_mark.job, stage.without_mark.window, timetable)
+  }
+
+  claim if every at, runs in baseline { rules.watered(runs) >= rules.watered(served[at]) } {
+    result is some(timetable) and timetable == baseline
   }
 
   if search.gives(baseline, rules.minutes_by_zone(served)) { return copy baseline }
+  add_after_moving(stage.without_mark, owed_runs(stage.with_mark.job, served, baseline))
+}
 
-  // The night is short even with no mark. If no timetable is found that gives each zone all that
-  // it's owed, the minutes that were served come first.
-  add_after_moving(stage.without_mark, owed) else opened else stage.without_mark.add_zones(served)
+// The night is short even with no mark, and no timetable was found that gives each zone all that
+// it's owed. So the minutes that were `served` win over those of the baseline (rule 8).
+fn keep_only_served(
+  stage: Stage,
+  opened: List<List<Run>>?,
+  served: [List<Run>],
+) -> List<List<Run>> {
+  proved require served.size == stage.without_mark.job.zones.size and rules.is_countable(served)
+
+  opened else stage.without_mark.add_zones(served)
 }
 
 // Each zone is owed what it was `served`. One that's more important than the marked zone is also
@@ -83,28 +166,6 @@ fn spares(site: Site, timetable: [List<Run>], baseline: [List<Run>]) -> Bool {
   }
 
   true
-}
-
-// Adds the step's zones with the opening run. Returns none if there's no room for that run, which
-// is only looked for here at the step that adds the marked zone.
-fn keep_mark(step: Step, marked: Size, served: [List<Run>]) -> List<List<Run>>? {
-  proved require step.job.first == marked
-  proved require served.size == step.job.zones.size and rules.is_countable(served)
-  claim never panics
-  claim terminates
-  claim if result is some(timetable) {
-    rules.is_sound(step.job, step.window, timetable)
-  } else {
-    step.job.outranks_first()
-  }
-
-  priority = step.job.zones[marked].priority
-  is_outranked = step.job.zones.any(zone => zone.priority < priority)
-  if not is_outranked or step.meets_goals() or search.opens(step.job, step.window, served) {
-    return step.add_zones(served)
-  }
-
-  if priority == step.priority { add_after_moving(step, served) } else { none }
 }
 
 // Adds the step's zones around the runs that are `owed`, if there's room for all of those.

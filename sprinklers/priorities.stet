@@ -50,7 +50,7 @@ pub fn serve(site: Site, window: Window, attempts: Attempts, whole: Fit) -> List
     proof counts_served(site.zones, priorities, at)
     in_turn = step.add_zones(with_empty_rows(step, in_turn))
     baseline = mended(step, with_empty_rows(step, baseline), in_turn)
-    timetable = opening.add_zones(stage, with_empty_rows(step, timetable), baseline)
+    timetable = opening.plan_with_mark(stage, with_empty_rows(step, timetable), baseline)
   }
 
   timetable
