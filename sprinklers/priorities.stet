@@ -13,8 +13,12 @@ import ./search { Attempts, Fit }
 import ./site { Priority, Site, Zone }
 import ./steps { Stage, Step }
 
+part proofs/priorities
+
+type Timetable = List<List<Run>>
+
 // `whole` is what `search.fit` found for the whole site.
-pub fn serve(site: Site, window: Window, attempts: Attempts, whole: Fit) -> List<List<Run>> {
+pub fn serve(site: Site, window: Window, attempts: Attempts, whole: Fit) -> Timetable {
   proved require rules.is_sound(site, window, whole.timetable)
   claim never panics
   claim terminates
@@ -23,6 +27,23 @@ pub fn serve(site: Site, window: Window, attempts: Attempts, whole: Fit) -> List
 
   if search.gives(whole.timetable, dispatch.goals(site, window)) { return whole.timetable }
 
+  // Each pass goes through all the stages, and builds on the timetables of the pass before it.
+  stages = stages_of(site, window, attempts, whole)
+  in_turn = serve_in_turn(stages)
+  baselines = serve_without_mark(stages, in_turn)
+  serve_with_mark(stages, baselines)
+}
+
+// Returns a stage for each of the site's priorities, the most important first.
+fn stages_of(site: Site, window: Window, attempts: Attempts, whole: Fit) -> List<Stage> {
+  proved require rules.is_sound(site, window, whole.timetable) and site.zones.size > 0
+  claim never panics
+  claim terminates
+  claim follow_each_other(result)
+  claim result.last() is some(last)
+    and identical(last.with_mark.job, site)
+    and last.with_mark.window == window
+
   // Each of the smaller jobs may take as long to fit as the whole one did, so they run side by
   // side.
   priorities = site.priorities()
@@ -30,30 +51,14 @@ pub fn serve(site: Site, window: Window, attempts: Attempts, whole: Fit) -> List
     stage_for(site, window, attempts, priorities[at], whole)
   })
 
-  // `in_turn` is what serving the priorities in turn gives by itself, `baseline` is the plan for
-  // the zones so far with no mark, and `timetable` is their plan with it.
-  var in_turn = List<List<Run>>(), baseline = List<List<Run>>(), timetable = List<List<Run>>()
-  for at, stage in stages {
-    invariant in_turn.size == timetable.size and rules.is_countable(in_turn)
-    invariant baseline.size == timetable.size and rules.is_countable(baseline)
-    invariant if at == 0 {
-      timetable.is_empty()
-    } else {
-      rules.is_sound_apart_from_mark(site.down_to(priorities[at - 1]), window, timetable)
-        and (rules.has_opening_run(site.down_to(priorities[at - 1]), window, timetable)
-          or site.outranks_first())
-    }
-
-    step = stage.without_mark
-    prove identical(stage.with_mark.job, site.down_to(priorities[at]))
-    prove step.window == window and step.priority == priorities[at]
-    proof counts_served(site.zones, priorities, at)
-    in_turn = step.add_zones(with_empty_rows(step, in_turn))
-    baseline = mended(step, with_empty_rows(step, baseline), in_turn)
-    timetable = opening.plan_with_mark(stage, with_empty_rows(step, timetable), baseline)
+  prove every at, stage in stages {
+    served_count(stage.with_mark)
+      == if at == 0 { 0 } else { stages[at - 1].with_mark.job.zones.size }
+  } by {
+    counts_served(site.zones, priorities, at)
   }
 
-  timetable
+  stages
 }
 
 fn stage_for(
@@ -75,9 +80,48 @@ fn stage_for(
   Stage.new(job, window, attempts, priority, fit)
 }
 
+// Returns what each stage gives with no mark, if it does nothing but add its zones to those before.
+fn serve_in_turn(stages: [Stage]) -> List<Timetable> {
+  proved require follow_each_other(stages)
+  claim never panics
+  claim terminates
+  claim result.size == stages.size and are_sound_without_mark(stages, result)
+
+  var in_turn = List<Timetable>()
+  for at, stage in stages {
+    invariant in_turn.size == at and are_sound_without_mark(stages, in_turn)
+
+    step = stage.without_mark
+    in_turn.push(step.add_zones(served_runs(step, in_turn.last() else [])))
+  }
+
+  in_turn
+}
+
+// Returns each stage's baseline, which is the plan for its zones with no mark.
+fn serve_without_mark(stages: [Stage], in_turn: [Timetable]) -> List<Timetable> {
+  proved require follow_each_other(stages)
+  proved require in_turn.size == stages.size and are_sound_without_mark(stages, in_turn)
+  claim never panics
+  claim terminates
+  claim result.size == stages.size and are_sound_without_mark(stages, result)
+
+  var baselines = List<Timetable>()
+  for at, stage in stages {
+    invariant baselines.size == at and are_sound_without_mark(stages, baselines)
+
+    step = stage.without_mark
+    baselines.push(
+      plan_without_mark(step, served_runs(step, baselines.last() else []), in_turn[at])
+    )
+  }
+
+  baselines
+}
+
 // Returns `in_turn`, unless that spoils a night that fits without its priorities, or takes minutes
 // from zones that were `served` by such a night at an earlier step.
-fn mended(step: Step, served: [List<Run>], in_turn: [List<Run>]) -> List<List<Run>> {
+fn plan_without_mark(step: Step, served: [List<Run>], in_turn: [List<Run>]) -> Timetable {
   proved require served.size == step.job.zones.size and rules.is_countable(served)
   proved require rules.is_sound(step.job, step.window, in_turn)
   claim never panics
@@ -89,40 +133,43 @@ fn mended(step: Step, served: [List<Run>], in_turn: [List<Run>]) -> List<List<Ru
   step.add_zones(served)
 }
 
-// The zones that come before one of the site's priorities are those down to the previous one.
-proof fn counts_served(zones: [Zone], priorities: [Priority], at: Int) {
-  require 0 <= at < priorities.size
-  require every zone in zones { priorities.has(zone.priority) }
-  require every later, each in priorities {
-    every earlier in 0..later { priorities[earlier] < each }
+// Returns the plan for the last stage. If no zone is marked, that's its baseline.
+fn serve_with_mark(stages: [Stage], baselines: [Timetable]) -> Timetable {
+  proved require follow_each_other(stages)
+  proved require baselines.size == stages.size and are_sound_without_mark(stages, baselines)
+  claim never panics
+  claim terminates
+  claim if stages.last() is some(last) { is_plan_for(last.with_mark, result) }
+
+  var timetable = Timetable()
+  for at, stage in stages {
+    invariant if at == 0 {
+      timetable.is_empty()
+    } else {
+      is_plan_for(stages[at - 1].with_mark, timetable)
+    }
+
+    timetable =
+      opening.plan_with_mark(stage, served_runs(stage.with_mark, timetable), baselines[at])
   }
 
-  claim zones
-      .filter(zone => zone.priority <= priorities[at])
-      .count(zone => zone.priority < priorities[at])
-    == if at == 0 {
-      0
-    } else {
-      zones.filter(zone => zone.priority <= priorities[at - 1]).size
-    }
+  timetable
 }
 
-// Turns a timetable for the zones that are more important than the step's into one for its whole
-// job, whose other zones stay off.
-fn with_empty_rows(step: Step, timetable: [List<Run>]) -> List<List<Run>> {
-  proved require timetable.size == step.job.zones.count(zone => zone.priority < step.priority)
-  proved require rules.is_countable(timetable)
+// Turns the timetable of the step before into one for this step's job, whose new zones stay off.
+fn served_runs(step: Step, earlier: [List<Run>]) -> Timetable {
+  proved require earlier.size == served_count(step) and rules.is_countable(earlier)
   claim result.size == step.job.zones.size and rules.is_countable(result)
   claim every at, runs in result {
     runs.is_empty() or step.job.zones[at].priority < step.priority
   }
 
-  var rows = List<List<Run>>(), next = 0
+  var rows = Timetable(), next = 0
   for at, zone in step.job.zones {
     invariant next == step.job.zones[..at].count(each => each.priority < step.priority)
 
     if zone.priority < step.priority {
-      rows.push(timetable[next])
+      rows.push(earlier[next])
       next += 1
     } else {
       rows.push([])
