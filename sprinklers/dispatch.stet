@@ -122,7 +122,7 @@ fn requests_at(
   }
 
   requests.sort_by_int(request => request.place)
-  if site.first is some(marked) and minute < site.zones[marked].needs.longest_run {
+  if site.first is some(marked) and minute < site.zones[marked].needs.opening_minutes(window) {
     move_to_front(edit requests, marked)
   }
 

@@ -59,8 +59,7 @@ pub fn opens(site: Site, window: Window, timetable: [List<Run>]) -> Bool {
   claim result == rules.has_opening_run(site, window, timetable)
 
   marked = site.first else return true
-  needs = site.zones[marked].needs
-  end = min(min(needs.longest_run, needs.total), window)
+  end = site.zones[marked].needs.opening_minutes(window)
   (timetable[marked].first() is some(run) and run.start == 0 and run.end == end)
     or dispatch.goals(site, window)[marked] == 0
 }

@@ -142,16 +142,13 @@ fn settle_smallest(edit portions: List<Portion>, minutes: [NightMinutes]) -> Boo
 fn Round.portions(self) -> List<Portion> {
   List.filled_by(@site.zones.size, at => {
     is_settled = @site.zones[at].priority < @priority
+    goes_first = @site.first == at and @goals[at] > 0
     Portion {
       flow: @site.zones[at].needs.flow.units,
       goal: @goals[at],
       minutes: if is_settled { @floors[at] } else { @goals[at] },
       is_settled,
-      opening: if @site.first == at {
-        min(@goals[at], @site.zones[at].needs.longest_run)
-      } else {
-        0
-      },
+      opening: if goes_first { @site.zones[at].needs.opening_minutes(@window) } else { 0 },
     }
   })
 }

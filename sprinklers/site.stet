@@ -40,6 +40,11 @@ pub fn Watering.pauses_for(self, minutes: Minutes) -> Int { max(minutes - 1, 0) 
 // Returns the least time in which the zone could run for this many minutes.
 pub fn Watering.span_of(self, minutes: Minutes) -> Int { minutes + @pauses_for(minutes) * @pause() }
 
+// Returns how long the zone's opening run lasts, if it's marked to go first and can run.
+internal fn Watering.opening_minutes(self, window: Minutes) -> Minutes {
+  min(min(@longest_run, @total), window)
+}
+
 // `parent` is a position in the site's pipes, and is none for the supply.
 pub data Pipe { name: Text, limit: Flow, parent: Size? }
 

@@ -44,6 +44,11 @@ test "the mark stays with its zone when less important ones are left out" {
   expect [3, 2, 1].map(priority => site.down_to(priority).first) == [2, 1, none]
 }
 
+test "an opening run lasts for the longest run, the total or the window, whichever is least" {
+  expect [9, 10, 11].map(window => needs.opening_minutes(window)) == [9, 10, 10]
+  expect Watering { ..needs, total: 7 }.opening_minutes(11) == 7
+}
+
 test "a zone that needs no soak still pauses for a minute" {
   expect needs.pause() == 20
   expect Watering { ..needs, soak: 0 }.pause() == 1
