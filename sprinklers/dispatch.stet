@@ -151,7 +151,8 @@ fn Aim.place_in_line(
 
   if @keeps(minute) { return Urgency.kept.place(0) }
   if had >= @target {
-    turn = zone.priority * 2 + Int(readiness)
+    // Each priority has two turns. Its running zones get the first, since a cut costs a soak pause.
+    turn = zone.priority * 2 + if readiness is :may_continue { 0 } else { 1 }
     return Urgency.past_target.place(turn * share_steps + had * share_steps / goal)
   }
 

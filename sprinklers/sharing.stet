@@ -12,6 +12,12 @@ import ./site { Priority, Site }
 // The attempts in a row that may find nothing fairer before the smallest shares are settled.
 const patience = 20
 
+// The largest job that gets all of its attempts, in zones times minutes: 400 zones in 500 minutes.
+const largest_ordinary_job = 400 * 500
+
+// However large a job is, it gets at least one in this many of its attempts.
+const largest_cut = 10
+
 // The zones of this priority are being added. `floors` has the minutes that the others already get.
 type Round {
   site: Site,
@@ -72,10 +78,11 @@ pub fn share_out(
   best.timetable
 }
 
-// An attempt's time grows with the zones and the window, so a large job gets fewer, down to a
-// tenth.
+// An attempt's time grows with the zones times the window. So a job of twice the ordinary size gets
+// half the attempts, and takes about as long.
 pub fn affordable(attempts: Attempts, site: Site, window: Window) -> Attempts {
-  attempts.ceil_div(site.zones.size.ceil_div(200_000 / window).clamp(1, 10))
+  times_too_large = site.zones.size.ceil_div(largest_ordinary_job / window)
+  attempts.ceil_div(times_too_large.clamp(1, largest_cut))
 }
 
 // Raises the smallest shares until that stops working. It then settles those, and goes on to the
