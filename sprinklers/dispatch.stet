@@ -95,6 +95,10 @@ fn requests_at(
   proved require progress.size == site.zones.size and aims.size == site.zones.size
   proved require goals.size == site.zones.size and 0 <= minute < window
   proved require every at, zone in progress { 0 <= zone.left <= goals[at] }
+  proved require if site.first is some(marked) and is_opening(site, progress, marked, minute) {
+    minute < site.zones[marked].needs.total
+  }
+
   claim are_distinct(site, result)
   claim every at, zone in site.zones {
     if progress[at].may_run(zone.needs, minute) {

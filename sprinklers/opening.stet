@@ -133,9 +133,18 @@ fn keep_only_served(
   opened: List<List<Run>>?,
   served: [List<Run>],
 ) -> List<List<Run>> {
-  proved require served.size == stage.without_mark.job.zones.size and rules.is_countable(served)
+  spec step = stage.with_mark
+  proved require if opened is some(timetable) { rules.is_sound(step.job, step.window, timetable) }
+  proved require served.size == step.job.zones.size and rules.is_countable(served)
+  claim never panics
+  claim terminates
+  claim rules.is_sound_apart_from_mark(step.job, step.window, result)
+  claim opened is none or rules.has_opening_run(step.job, step.window, result)
 
-  opened else stage.without_mark.add_zones(served)
+  if opened is some(timetable) { return timetable }
+  timetable = stage.without_mark.add_zones(served)
+  proof rules.stays_sound(stage.without_mark.job, step.job, step.window, timetable)
+  timetable
 }
 
 // Each zone is owed what it was `served`. One that's more important than the marked zone is also

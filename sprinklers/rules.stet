@@ -183,6 +183,25 @@ pub spec fn is_sound_apart_from_mark(site: Site, window: Int, timetable: [List<R
     and is_countable(timetable)
 }
 
+// A timetable that's sound for a site is sound whatever its zones' priorities. Only its opening run
+// depends on the mark.
+pub proof fn stays_sound(site: Site, other: Site, window: Int, timetable: [List<Run>]) {
+  require other.pipes == site.pipes and other.zones.size == site.zones.size
+  require every at, zone in site.zones {
+    other.zones[at].pipe == zone.pipe and other.zones[at].needs == zone.needs
+  }
+
+  require is_sound(site, window, timetable)
+  claim is_sound_apart_from_mark(other, window, timetable)
+  claim if other.first == site.first { is_sound(other, window, timetable) }
+
+  prove every minute in 0..window {
+    every pipe in 0..site.pipes.size {
+      load(other, timetable, pipe, minute) == load(site, timetable, pipe, minute)
+    }
+  }
+}
+
 pub fn minutes_by_zone(timetable: [List<Run>]) -> List<NightMinutes> {
   proved require is_countable(timetable)
   claim result.size == timetable.size

@@ -82,8 +82,8 @@ pub fn Stage.new(
   }
 
   unmarked = job.unmarked()
-  without_mark =
-    Step.new(unmarked, window, attempts, priority, search.fit(unmarked, window, attempts))
+  unmarked_fit = search.fit(unmarked, window, attempts)
+  without_mark = Step.new(unmarked, window, attempts, priority, unmarked_fit)
   unranked = reuse_unranked(job, without_mark) else fit_unranked(job, window, attempts, fit)
   with_mark = Step { job, window, attempts, priority, nearest: fit.timetable, unranked }
   Stage { with_mark, without_mark }

@@ -44,10 +44,10 @@ fn fit_unranked(
 
   no_runs = List.filled(job.zones.size, List<Run>())
   unranked = job.unranked()
-  proof stays_sound(job, unranked, window, fit.timetable)
+  proof rules.stays_sound(job, unranked, window, fit.timetable)
   timetable =
     sharing.share_out(unranked, window, attempts, default_priority, no_runs, fit.timetable)
-  proof stays_sound(unranked, job, window, timetable)
+  proof rules.stays_sound(unranked, job, window, timetable)
   if search.waters_all(job, timetable) { timetable } else { none }
 }
 
@@ -61,25 +61,6 @@ fn reuse_unranked(job: Site, without_mark: Step) -> List<List<Run>>? {
   }
 
   timetable = try without_mark.unranked
-  proof stays_sound(without_mark.job, job, without_mark.window, timetable)
+  proof rules.stays_sound(without_mark.job, job, without_mark.window, timetable)
   if search.opens(job, without_mark.window, timetable) { timetable } else { none }
-}
-
-// A timetable that's sound for a site is sound whatever its zones' priorities. Only its opening run
-// depends on the mark.
-proof fn stays_sound(site: Site, other: Site, window: Int, timetable: [List<Run>]) {
-  require other.pipes == site.pipes and other.zones.size == site.zones.size
-  require every at, zone in site.zones {
-    other.zones[at].pipe == zone.pipe and other.zones[at].needs == zone.needs
-  }
-
-  require rules.is_sound(site, window, timetable)
-  claim rules.is_sound_apart_from_mark(other, window, timetable)
-  claim if other.first == site.first { rules.is_sound(other, window, timetable) }
-
-  prove every minute in 0..window {
-    every pipe in 0..site.pipes.size {
-      rules.load(other, timetable, pipe, minute) == rules.load(site, timetable, pipe, minute)
-    }
-  }
 }
