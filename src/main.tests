@@ -1,7 +1,8 @@
 // These tests run the real main on a simulated machine.
 import server/scenarios { CommandResult, run_command }
+import ./samples { Zone, branch, green, job_file, pairs, park, pitch, roses, zone }
 
-const park: Str = embed "../examples/park.json"
+const example: Str = embed "../examples/park.json"
 
 // Runs the command with these arguments and this standard input, on a machine that has these files.
 pub fn run(arguments: Str, input: Str = "", files: [(Str, [u8])] = []) -> CommandResult {
@@ -11,21 +12,6 @@ pub fn run(arguments: Str, input: Str = "", files: [(Str, [u8])] = []) -> Comman
   })
 
   result
-}
-
-// Two small zones and two large ones, which only fit if each small one runs beside a large one.
-fn pairs(first_name: Str = "a") -> Text {
-  zones = [(first_name, 4, 10), ("b", 4, 10), ("c", 6, 9), ("d", 6, 9)].map(
-    ((name, flow, total)) => {
-      `{"name": "`
-        + name
-        + `", "pipe": "main", "soak": 60, `
-        + "\"flow\": {flow}, \"total\": {total}, \"longest_run\": {total}}"
-    }
-  )
-
-  `{"window": {"start": "23:50", "end": "00:10"}, "pipes": [{"name": "main", "limit": 10}], `
-    + "\"zones\": [{zones.join(", ")}]}"
 }
 
 test "a night that fits" with scenarios {
@@ -42,8 +28,9 @@ test "a night that fits" with scenarios {
     Every zone is fully watered.
 
     """
-  expect run("park.json", files: [("park.json", park)]) == CommandResult { stdout: expected }
-  expect run("", park) == CommandResult { stdout: expected }
+  expect run("park.json", files: [("park.json", example)]) == CommandResult { stdout: expected }
+  expect run("", example) == CommandResult { stdout: expected }
+  expect run("", park()) == CommandResult { stdout: expected }
 }
 
 test "an impossible night still gets a timetable, with the zones left short and the reason"
@@ -65,11 +52,12 @@ test "an impossible night still gets a timetable, with the zones left short and 
       Zone "Bowling green" needs 30 min of water and 2 pauses of 30 min, 90 min in all, but the window is 85 min.
 
     """
-  expect run("", park.replace("00:45", "00:25")) == CommandResult { exit_code: 3, stdout: expected }
+  expect run("", park(end: "00:25")) == CommandResult { exit_code: 3, stdout: expected }
 }
 
 test "a reason about a pipe lists the zones that crowd it" with scenarios {
-  result = run("", park.replace("100", "70").replace("22.5", "30").replace("00:45", "00:40"))
+  result =
+    run("", park(end: "00:40", supply: 70, zones: [green, Zone { ..roses, flow: 30 }, pitch]))
   expect result.exit_code == 3
   expect result.stdout.ends_with("""
     No timetable can fit everything:
@@ -100,7 +88,7 @@ test "a night that wasn't fitted isn't called impossible" with scenarios {
 }
 
 test "a summary has every zone, the most important first, and the plan's exit code" with scenarios {
-  ranked = park.replace(`"Pitch",`, `"Pitch", "priority": 2,`)
+  zones = [green, roses, Zone { ..pitch, priority: 2 }]
   expected = """
     Priority  Asked  Gets  Zone
            2     50    50  Pitch
@@ -108,61 +96,36 @@ test "a summary has every zone, the most important first, and the plan's exit co
            5     24    24  Rose beds
 
     """
-  expect run("--summary", ranked) == CommandResult { stdout: expected }
-  expect run("--summary", ranked.replace("00:45", "00:25"))
+  expect run("--summary", park(zones: zones)) == CommandResult { stdout: expected }
+  expect run("--summary", park(end: "00:25", zones: zones))
     == CommandResult { exit_code: 3, stdout: expected.replace("30    30", "30    25") }
   expect run("--summary --attempts 1", pairs()).exit_code == 1
 }
 
 test "a name can't add a line or control the terminal" with scenarios {
-  forged = park.replace("Pitch", `x\nEvery zone is fully watered.\u001b`).replace("70", "700")
-  output = run("", forged).stdout
-  expect not output.contains("\nEvery") and not output.bytes.has(27)
+  forged = Zone { ..pitch, name: "x\nEvery zone is fully watered.\u{1b}", flow: 700 }
+  result = run("", park(zones: [green, roses, forged]))
+  expect result.exit_code == 3
+  expect not result.stdout.contains("\nEvery") and not result.stdout.bytes.has(27)
 }
 
 test "a name with a direction mark is printed the same way throughout" with scenarios {
-  short_night = park.replace("00:45", "00:25").replace("Bowling green", "NAME")
-  expect run("", short_night.replace("NAME", "דשא\u{200f} 1"))
-    == run("", short_night.replace("NAME", "דשא 1"))
+  (with_direction, plain) =
+    (Zone { ..green, name: "דשא\u{200f} 1" }, Zone { ..green, name: "דשא 1" })
+  expect run("", park(end: "00:25", zones: [with_direction, roses, pitch]))
+    == run("", park(end: "00:25", zones: [plain, roses, pitch]))
 }
 
 test "bad input prints no timetable" with scenarios {
   expect run("x")
     == CommandResult { exit_code: 2, stderr: "sprinklers: \"x\": no such file or folder\n" }
-  expect run("", park.replace("22.5", "0"))
+  expect run("", park(zones: [green, Zone { ..roses, flow: 0 }, pitch]))
     == CommandResult { exit_code: 2, stderr: "sprinklers: \"zones[1].flow\": must be above 0\n" }
-  expect run("park.json --attempts 0", files: [("park.json", park)]).exit_code == 2
-}
-
-// Each zone lists its name, pipe, flow, total, longest run, soak and any priority.
-fn job_file(
-  end: Str,
-  supply: Int,
-  zones: [Str],
-  branches: [(Str, Int)] = [],
-  start: Str = "22:00",
-) -> Text {
-  var pipes: List<Text> = ["\{\"name\": \"main\", \"limit\": {supply}}"]
-  for (name, limit) in branches {
-    pipes.push("\{\"name\": \"{name}\", \"from\": \"main\", \"limit\": {limit}}")
-  }
-
-  fields = ["name", "pipe", "flow", "total", "longest_run", "soak", "priority"]
-  entries = zones.map(zone => {
-    var members = List<Text>()
-    for at, value in zone.split(',').list() {
-      members.push("\"{fields[at]}\": " + if at < 2 { "\"{value.trim()}\"" } else { "{value}" })
-    }
-
-    "\{{members.join(", ")}}"
-  })
-
-  "\{\"window\": \{\"start\": \"{start}\", \"end\": \"{end}\"}, "
-    + "\"pipes\": [{pipes.join(", ")}], \"zones\": [{entries.join(", ")}]}"
+  expect run("park.json --attempts 0", files: [("park.json", example)]).exit_code == 2
 }
 
 test "a night that fits ignores priorities" with scenarios {
-  zones = ["Green, main, 10, 10, 10, 10, 1", "Rough, main, 10, 20, 10, 10, 9"]
+  zones = [zone("Green", 10, 10, 10, 10, priority: 1), zone("Rough", 10, 20, 10, 10, priority: 9)]
   input = job_file("22:30", 10, zones)
   stdout = """
     On     Off    Min  Zone
@@ -177,7 +140,7 @@ test "a night that fits ignores priorities" with scenarios {
 }
 
 test "a zone that's impossible by itself still comes first, and is listed first" with scenarios {
-  zones = ["Rough, main, 10, 30, 30, 0, 9", "Green, main, 10, 30, 10, 10, 1"]
+  zones = [zone("Rough", 10, 30, 30, 0, priority: 9), zone("Green", 10, 30, 10, 10, priority: 1)]
   input = job_file("22:30", 10, zones)
   stdout = """
     On     Off    Min  Zone
@@ -198,9 +161,9 @@ test "a zone that's impossible by itself still comes first, and is listed first"
 
 test "the more important zones make room for each other" with scenarios {
   zones = [
-    "Rough, main, 10, 30, 30, 0, 3",
-    "Green, main, 10, 10, 10, 10, 1",
-    "Tee, main, 10, 20, 10, 10, 2",
+    zone("Rough", 10, 30, 30, 0, priority: 3),
+    zone("Green", 10, 10, 10, 10, priority: 1),
+    zone("Tee", 10, 20, 10, 10, priority: 2),
   ]
   input = job_file("22:30", 10, zones)
   stdout = """
@@ -224,10 +187,10 @@ test "the more important zones make room for each other" with scenarios {
 
 test "zones of one priority share their shortfall" with scenarios {
   zones = [
-    "Rough, main, 10, 10, 10, 60, 6",
-    "Fairway, main, 10, 60, 60, 60",
-    "Approach, main, 10, 20, 20, 60, 5",
-    "Tee, main, 10, 20, 20, 60, 4",
+    zone("Rough", 10, 10, 10, 60, priority: 6),
+    zone("Fairway", 10, 60, 60, 60),
+    zone("Approach", 10, 20, 20, 60, priority: 5),
+    zone("Tee", 10, 20, 20, 60, priority: 4),
   ]
   input = job_file("23:00", 10, zones)
   stdout = """
@@ -243,11 +206,11 @@ test "zones of one priority share their shortfall" with scenarios {
 
 test "a zone that asks too much doesn't take the whole night" with scenarios {
   zones = [
-    "Field, main, 10, 600, 600, 0",
-    "Lawn, main, 10, 60, 60, 0",
-    "Cannon, main, 11, 30, 30, 0",
-    "Beds, main, 10, 60, 60, 0",
-    "Spare, main, 10, 0, 10, 0",
+    zone("Field", 10, 600, 600, 0),
+    zone("Lawn", 10, 60, 60, 0),
+    zone("Cannon", 11, 30, 30, 0),
+    zone("Beds", 10, 60, 60, 0),
+    zone("Spare", 10, 0, 10, 0),
   ]
   input = job_file("06:00", 10, zones)
   stdout = """
@@ -264,12 +227,12 @@ test "a zone that asks too much doesn't take the whole night" with scenarios {
 
 test "each branch has its own share" with scenarios {
   zones = [
-    "North pitch, north, 10, 60, 60, 60",
-    "North lawn, north, 10, 30, 30, 60",
-    "South pitch, south, 10, 40, 40, 60",
-    "South lawn, south, 10, 40, 40, 60",
+    zone("North pitch", 10, 60, 60, 60, pipe: "north"),
+    zone("North lawn", 10, 30, 30, 60, pipe: "north"),
+    zone("South pitch", 10, 40, 40, 60, pipe: "south"),
+    zone("South lawn", 10, 40, 40, 60, pipe: "south"),
   ]
-  input = job_file("23:00", 20, zones, branches: [("north", 10), ("south", 10)])
+  input = job_file("23:00", 20, zones, branches: [branch("north", 10), branch("south", 10)])
   stdout = """
     Priority  Asked  Gets  Zone
            5     60    40  North pitch
@@ -283,9 +246,9 @@ test "each branch has its own share" with scenarios {
 
 test "a less important zone gets the water that the others can't use" with scenarios {
   zones = [
-    "Beds, main, 30, 30, 30, 60, 9",
-    "East green, main, 70, 30, 30, 60, 1",
-    "West green, main, 70, 30, 30, 60, 1",
+    zone("Beds", 30, 30, 30, 60, priority: 9),
+    zone("East green", 70, 30, 30, 60, priority: 1),
+    zone("West green", 70, 30, 30, 60, priority: 1),
   ]
   input = job_file("22:30", 100, zones)
   stdout = """
@@ -299,19 +262,18 @@ test "a less important zone gets the water that the others can't use" with scena
 }
 
 test "a priority of 0 is bad input" with scenarios {
-  zones = ["Green, main, 10, 10, 10, 10, 0"]
+  zones = [zone("Green", 10, 10, 10, 10, priority: 0)]
   input = job_file("22:30", 10, zones)
   stderr = "sprinklers: \"zones[0].priority\": must be 1 to 9\n"
   expect run("", input) == CommandResult { exit_code: 2, stderr }
 }
 
-fn with_mark(job: Str, zone: Str, first: Str = "true") -> Text {
-  job.replace("\"{zone}\",", "\"{zone}\", \"first\": {first},")
-}
-
 test "a marked zone goes before a more important one" with scenarios {
-  zones = ["Green, main, 10, 20, 20, 30, 1", "Beds, main, 10, 10, 10, 30, 9"]
-  input = with_mark(job_file("22:30", 10, zones), "Beds")
+  zones = [
+    zone("Green", 10, 20, 20, 30, priority: 1),
+    zone("Beds", 10, 10, 10, 30, priority: 9, first: true),
+  ]
+  input = job_file("22:30", 10, zones)
   stdout = """
     On     Off    Min  Zone
     22:00  22:10   10  Beds
@@ -324,11 +286,11 @@ test "a marked zone goes before a more important one" with scenarios {
 }
 
 test "a marked zone's later runs follow its soak pause" with scenarios {
-  zones = ["East tee, main, 10, 20, 10, 10", "West tee, main, 10, 20, 10, 10"]
-  input = with_mark(
-    with_mark(job_file("00:20", 10, zones, start: "23:40"), "East tee", "false"),
-    "West tee",
-  )
+  zones = [
+    zone("East tee", 10, 20, 10, 10, first: false),
+    zone("West tee", 10, 20, 10, 10, first: true),
+  ]
+  input = job_file("00:20", 10, zones, start: "23:40")
   stdout = """
     On     Off    Min  Zone
     23:40  23:50   10  West tee
@@ -343,8 +305,12 @@ test "a marked zone's later runs follow its soak pause" with scenarios {
 }
 
 test "another zone may run beside the opening run, and keeps its place in the list" with scenarios {
-  zones = ["Field, main, 10, 30, 30, 60", "Lawn, main, 10, 25, 25, 60", "Beds, main, 10, 5, 10, 60"]
-  input = with_mark(job_file("22:30", 20, zones), "Beds")
+  zones = [
+    zone("Field", 10, 30, 30, 60),
+    zone("Lawn", 10, 25, 25, 60),
+    zone("Beds", 10, 5, 10, 60, first: true),
+  ]
+  input = job_file("22:30", 20, zones)
   stdout = """
     On     Off    Min  Zone
     22:00  22:30   30  Field
@@ -358,8 +324,8 @@ test "another zone may run beside the opening run, and keeps its place in the li
 }
 
 test "the opening run isn't trimmed to make the shares even" with scenarios {
-  zones = ["Lawn, main, 10, 30, 30, 60", "Beds, main, 10, 20, 20, 60"]
-  input = with_mark(job_file("22:30", 10, zones), "Beds")
+  zones = [zone("Lawn", 10, 30, 30, 60), zone("Beds", 10, 20, 20, 60, first: true)]
+  input = job_file("22:30", 10, zones)
   stdout = """
     On     Off    Min  Zone
     22:00  22:20   20  Beds
@@ -379,11 +345,11 @@ test "the opening run isn't trimmed to make the shares even" with scenarios {
 
 test "the other zones share what the opening run leaves" with scenarios {
   zones = [
-    "Pitch, main, 10, 60, 60, 60",
-    "Lawn, main, 10, 20, 20, 60",
-    "Beds, main, 10, 20, 20, 60",
+    zone("Pitch", 10, 60, 60, 60),
+    zone("Lawn", 10, 20, 20, 60),
+    zone("Beds", 10, 20, 20, 60, first: true),
   ]
-  input = with_mark(job_file("23:00", 10, zones), "Beds")
+  input = job_file("23:00", 10, zones)
   stdout = """
     Priority  Asked  Gets  Zone
            5     60    30  Pitch
@@ -395,8 +361,8 @@ test "the other zones share what the opening run leaves" with scenarios {
 }
 
 test "a marked zone whose total is 0 gets no runs" with scenarios {
-  zones = ["Lawn, main, 10, 30, 30, 60", "Spare, main, 10, 0, 10, 0"]
-  input = with_mark(job_file("22:30", 10, zones), "Spare")
+  zones = [zone("Lawn", 10, 30, 30, 60), zone("Spare", 10, 0, 10, 0, first: true)]
+  input = job_file("22:30", 10, zones)
   stdout = """
     On     Off    Min  Zone
     22:00  22:30   30  Lawn
@@ -408,22 +374,25 @@ test "a marked zone whose total is 0 gets no runs" with scenarios {
 }
 
 test "two marked zones are bad input" with scenarios {
-  zones = ["Lawn, main, 10, 10, 10, 10", "Beds, main, 10, 10, 10, 10"]
-  input = with_mark(with_mark(job_file("22:30", 20, zones), "Lawn"), "Beds")
+  zones = [zone("Lawn", 10, 10, 10, 10, first: true), zone("Beds", 10, 10, 10, 10, first: true)]
+  input = job_file("22:30", 20, zones)
   stderr = `sprinklers: zones "Lawn" and "Beds" are both marked "first", but only one may be` + "\n"
   expect run("", input) == CommandResult { exit_code: 2, stderr }
 }
 
 test "a mark that's neither true nor false is bad input" with scenarios {
-  zones = ["Lawn, main, 10, 10, 10, 10"]
-  input = with_mark(job_file("22:30", 10, zones), "Lawn", `"yes"`)
+  zones = [zone("Lawn", 10, 10, 10, 10, first: true)]
+  input = job_file("22:30", 10, zones).replace("true", `"yes"`)
   stderr = "sprinklers: \"zones[0].first\": must be true or false\n"
   expect run("", input) == CommandResult { exit_code: 2, stderr }
 }
 
 test "a mark that's set aside is reported last, also under a summary" with scenarios {
-  zones = ["Green, main, 10, 20, 10, 10, 1", "Beds, main, 10, 10, 10, 10, 9"]
-  input = with_mark(job_file("22:30", 10, zones), "Beds")
+  zones = [
+    zone("Green", 10, 20, 10, 10, priority: 1),
+    zone("Beds", 10, 10, 10, 10, priority: 9, first: true),
+  ]
+  input = job_file("22:30", 10, zones)
   stdout = """
     On     Off    Min  Zone
     22:00  22:10   10  Green
@@ -448,8 +417,11 @@ test "a mark that's set aside is reported last, also under a summary" with scena
 }
 
 test "a mark that's set aside is reported after the reasons" with scenarios {
-  zones = ["Green, main, 10, 30, 30, 60, 1", "Beds, main, 10, 10, 10, 60, 9"]
-  input = with_mark(job_file("22:30", 10, zones), "Beds")
+  zones = [
+    zone("Green", 10, 30, 30, 60, priority: 1),
+    zone("Beds", 10, 10, 10, 60, priority: 9, first: true),
+  ]
+  input = job_file("22:30", 10, zones)
   stdout = """
     On     Off    Min  Zone
     22:00  22:30   30  Green
@@ -470,11 +442,11 @@ test "a mark that's set aside is reported after the reasons" with scenarios {
 
 test "an opening run that's cut short counts as set aside" with scenarios {
   zones = [
-    "Green, main, 10, 20, 10, 10, 1",
-    "Tee, main, 20, 10, 10, 10, 1",
-    "Beds, main, 10, 20, 20, 10, 9",
+    zone("Green", 10, 20, 10, 10, priority: 1),
+    zone("Tee", 20, 10, 10, 10, priority: 1),
+    zone("Beds", 10, 20, 20, 10, priority: 9, first: true),
   ]
-  input = with_mark(job_file("22:30", 20, zones), "Beds")
+  input = job_file("22:30", 20, zones)
   stdout = """
     On     Off    Min  Zone
     22:00  22:10   10  Green
@@ -492,8 +464,11 @@ test "an opening run that's cut short counts as set aside" with scenarios {
 }
 
 test "a mark on a zone that overloads a pipe isn't reported as set aside" with scenarios {
-  zones = ["Green, main, 10, 30, 30, 60, 1", "Cannon, main, 11, 10, 10, 60, 9"]
-  input = with_mark(job_file("22:30", 10, zones), "Cannon")
+  zones = [
+    zone("Green", 10, 30, 30, 60, priority: 1),
+    zone("Cannon", 11, 10, 10, 60, priority: 9, first: true),
+  ]
+  input = job_file("22:30", 10, zones)
   stdout = """
     On     Off    Min  Zone
     22:00  22:30   30  Green
@@ -510,16 +485,16 @@ test "a mark on a zone that overloads a pipe isn't reported as set aside" with s
 
 test "with a mark, two unimportant roughs cost the other zones nothing" with scenarios {
   zones = [
-    "A, near, 55, 10, 20, 60, 2",
-    "B, near, 25, 45, 15, 30, 1",
-    "C, near, 50, 20, 30, 30, 1",
-    "D, near, 45, 30, 5, 20, 1",
-    "E, near, 10, 40, 15, 0, 1",
-    "F, near, 35, 20, 30, 30, 3",
-    "East rough, far, 10, 140, 140, 0, 8",
-    "West rough, far, 10, 60, 30, 10, 9",
+    zone("A", 55, 10, 20, 60, pipe: "near", priority: 2, first: true),
+    zone("B", 25, 45, 15, 30, pipe: "near", priority: 1),
+    zone("C", 50, 20, 30, 30, pipe: "near", priority: 1),
+    zone("D", 45, 30, 5, 20, pipe: "near", priority: 1),
+    zone("E", 10, 40, 15, 0, pipe: "near", priority: 1),
+    zone("F", 35, 20, 30, 30, pipe: "near", priority: 3),
+    zone("East rough", 10, 140, 140, 0, pipe: "far", priority: 8),
+    zone("West rough", 10, 60, 30, 10, pipe: "far", priority: 9),
   ]
-  input = with_mark(job_file("00:20", 70, zones, branches: [("near", 60), ("far", 10)]), "A")
+  input = job_file("00:20", 70, zones, branches: [branch("near", 60), branch("far", 10)])
   stdout = """
     Priority  Asked  Gets  Zone
            1     45    45  B
@@ -537,14 +512,14 @@ test "with a mark, two unimportant roughs cost the other zones nothing" with sce
 
 test "a mark is set aside to keep a more important zone fully watered" with scenarios {
   zones = [
-    "A, main, 65, 35, 10, 30, 2",
-    "B, main, 55, 15, 10, 15, 3",
-    "C, main, 30, 30, 10, 20, 1",
-    "D, main, 100, 40, 10, 15, 1",
-    "E, main, 35, 15, 15, 10, 1",
-    "F, main, 40, 15, 5, 30, 3",
+    zone("A", 65, 35, 10, 30, priority: 2),
+    zone("B", 55, 15, 10, 15, priority: 3),
+    zone("C", 30, 30, 10, 20, priority: 1),
+    zone("D", 100, 40, 10, 15, priority: 1),
+    zone("E", 35, 15, 15, 10, priority: 1),
+    zone("F", 40, 15, 5, 30, priority: 3, first: true),
   ]
-  input = with_mark(job_file("00:05", 100, zones), "F")
+  input = job_file("00:05", 100, zones)
   stdout = """
     Priority  Asked  Gets  Zone
            1     30    30  C
@@ -562,13 +537,13 @@ test "a mark is set aside to keep a more important zone fully watered" with scen
 
 test "marking a zone that already goes first costs no water" with scenarios {
   zones = [
-    "A, side, 30, 10, 15, 10, 4",
-    "B, main, 30, 15, 30, 20, 2",
-    "C, side, 20, 30, 30, 30, 1",
-    "D, main, 40, 30, 10, 10, 2",
-    "E, side, 20, 40, 10, 10, 1",
+    zone("A", 30, 10, 15, 10, pipe: "side", priority: 4),
+    zone("B", 30, 15, 30, 20, priority: 2),
+    zone("C", 20, 30, 30, 30, pipe: "side", priority: 1),
+    zone("D", 40, 30, 10, 10, priority: 2, first: true),
+    zone("E", 20, 40, 10, 10, pipe: "side", priority: 1),
   ]
-  input = with_mark(job_file("23:30", 50, zones, branches: [("side", 40)]), "D")
+  input = job_file("23:30", 50, zones, branches: [branch("side", 40)])
   stdout = """
     Priority  Asked  Gets  Zone
            1     30    30  C
@@ -582,7 +557,11 @@ test "marking a zone that already goes first costs no water" with scenarios {
 }
 
 test "priorities don't spoil a night that fits without them" with scenarios {
-  zones = ["A, main, 40, 20, 30, 15, 1", "B, main, 30, 15, 20, 30, 2", "C, main, 40, 20, 5, 0, 4"]
+  zones = [
+    zone("A", 40, 20, 30, 15, priority: 1),
+    zone("B", 30, 15, 20, 30, priority: 2),
+    zone("C", 40, 20, 5, 0, priority: 4),
+  ]
   input = job_file("22:55", 40, zones)
   stdout = """
     Priority  Asked  Gets  Zone
@@ -598,16 +577,16 @@ test "priorities don't spoil a night that fits without them" with scenarios {
 // serving them in turn has made that up by the end, so the timetable needn't change.
 test "an unmarked night keeps its recorded timetable if that breaks no rule" with scenarios {
   zones = [
-    "West rough, far, 10, 60, 30, 10, 9",
-    "E, near, 10, 40, 10, 0, 1",
-    "D, near, 45, 30, 5, 20, 1",
-    "A, near, 55, 10, 20, 59, 2",
-    "B, near, 25, 45, 15, 30, 1",
-    "East rough, far, 10, 140, 140, 0, 8",
-    "F, near, 35, 20, 30, 30, 3",
-    "C, near, 50, 20, 30, 30, 1",
+    zone("West rough", 10, 60, 30, 10, pipe: "far", priority: 9),
+    zone("E", 10, 40, 10, 0, pipe: "near", priority: 1),
+    zone("D", 45, 30, 5, 20, pipe: "near", priority: 1),
+    zone("A", 55, 10, 20, 59, pipe: "near", priority: 2),
+    zone("B", 25, 45, 15, 30, pipe: "near", priority: 1),
+    zone("East rough", 10, 140, 140, 0, pipe: "far", priority: 8),
+    zone("F", 35, 20, 30, 30, pipe: "near", priority: 3),
+    zone("C", 50, 20, 30, 30, pipe: "near", priority: 1),
   ]
-  input = job_file("00:20", 70, zones, branches: [("near", 60), ("far", 10)])
+  input = job_file("00:20", 70, zones, branches: [branch("near", 60), branch("far", 10)])
   expect run("", input).stdout.starts_with("""
     On     Off    Min  Zone
     22:00  22:10   10  E
