@@ -2,7 +2,7 @@
 
 import server/scenarios { CommandResult }
 import ./main { run }
-import ./samples { Zone, green, job_file, park, pitch, roses, zone }
+import ./samples { Pipe, Zone, green, job_file, park, pitch, roses, zone }
 
 test "bad input prints no timetable" with scenarios {
   expect run("x")
@@ -30,5 +30,22 @@ test "a mark that's neither true nor false is bad input" with scenarios {
   zones = [zone("Lawn", 10, 10, 10, 10, first: true)]
   input = job_file("22:30", 10, zones).replace("true", `"yes"`)
   stderr = "sprinklers: \"zones[0].first\": must be true or false\n"
+  expect run("", input) == CommandResult { exit_code: 2, stderr }
+}
+
+test "a misspelled field is bad input, and isn't ignored" with scenarios {
+  zones = [zone("Lawn", 10, 10, 10, 10, priority: 1)]
+  input = job_file("22:30", 10, zones).replace("priority", "prority")
+  stderr =
+    `sprinklers: "zones[0]": line 1: prority isn't allowed here. Did you mean priority?` + "\n"
+  expect run("", input) == CommandResult { exit_code: 2, stderr }
+}
+
+test "a second supply is bad input" with scenarios {
+  well = Pipe { name: "well", from: none, limit: 10 }
+  input = job_file("22:30", 10, [zone("Lawn", 10, 10, 10, 10)], branches: [well])
+  stderr =
+    `sprinklers: pipes "main" and "well" both have no "from", but only the supply may omit it`
+      + "\n"
   expect run("", input) == CommandResult { exit_code: 2, stderr }
 }

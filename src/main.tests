@@ -35,6 +35,25 @@ test "a night that fits" with scenarios {
   expect run("", park()) == CommandResult { stdout: expected }
 }
 
+test "a file may list the supply last, and fractions that just fill it don't overload it"
+    with scenarios {
+  night = `{"window": {"start": "23:50", "end": "00:11"}, `
+    + `"pipes": [{"name": "drip", "from": "main", "limit": 0.1}, {"name": "main", "limit": 0.3}], `
+    + `"zones": [`
+    + `{"name": "Pots", "pipe": "drip", "flow": 0.1, "total": 20, "longest_run": 10, "soak": 0}, `
+    + `{"name": "Baskets", "pipe": "main", "flow": 0.2, "total": 21, "longest_run": 21, "soak": 0}]}`
+  stdout = """
+    On     Off    Min  Zone
+    23:50  00:00   10  Pots
+    23:50  00:11   21  Baskets
+    00:01  00:11   10  Pots
+
+    Every zone is fully watered.
+
+    """
+  expect run("night.json --attempts 1", files: [("night.json", night)]) == CommandResult { stdout }
+}
+
 test "a summary has every zone, the most important first, and the plan's exit code" with scenarios {
   zones = [green, roses, Zone { ..pitch, priority: 2 }]
   expected = """

@@ -96,6 +96,23 @@ test "the other zones share what the opening run leaves" with scenarios {
   expect run("--summary", input) == CommandResult { exit_code: 3, stdout }
 }
 
+test "a night that only the opening run leaves short is undecided" with scenarios {
+  zones = [zone("Green", 10, 20, 10, 10), zone("Beds", 10, 10, 10, 10, first: true)]
+  input = job_file("22:30", 10, zones)
+  stdout = """
+    On     Off    Min  Zone
+    22:00  22:10   10  Beds
+    22:10  22:20   10  Green
+
+    Left short:
+      "Green" by 10 min
+
+    No timetable was found that fits everything, but one may exist.
+
+    """
+  expect run("", input) == CommandResult { exit_code: 1, stdout }
+}
+
 test "a marked zone whose total is 0 gets no runs" with scenarios {
   zones = [zone("Lawn", 10, 30, 30, 60), zone("Spare", 10, 0, 10, 0, first: true)]
   input = job_file("22:30", 10, zones)

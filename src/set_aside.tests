@@ -82,6 +82,26 @@ test "a mark that's set aside is reported after the reasons" with scenarios {
   expect run("", input) == CommandResult { exit_code: 3, stdout }
 }
 
+test "the name in the line about a mark can't add a line" with scenarios {
+  zones = [
+    zone("Green", 10, 20, 10, 10, priority: 1),
+    zone("Rose\nbeds", 10, 10, 10, 10, priority: 9, first: true),
+  ]
+  input = job_file("22:30", 10, zones)
+  stdout = """
+    On     Off    Min  Zone
+    22:00  22:10   10  Green
+    22:10  22:20   10  Rose�beds
+    22:20  22:30   10  Green
+
+    Every zone is fully watered.
+
+    The mark on "Rose�beds" was set aside for more important zones.
+
+    """
+  expect run("", input) == CommandResult { exit_code: 0, stdout }
+}
+
 test "an opening run that's cut short counts as set aside" with scenarios {
   zones = [
     zone("Green", 10, 20, 10, 10, priority: 1),

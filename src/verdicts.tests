@@ -2,7 +2,7 @@
 
 import server/scenarios { CommandResult }
 import ./main { run }
-import ./samples { Zone, green, pairs, park, pitch, roses }
+import ./samples { Zone, branch, green, job_file, pairs, park, pitch, roses, zone }
 
 test "an impossible night still gets a timetable, with the zones left short and the reason"
     with scenarios {
@@ -38,6 +38,64 @@ test "a reason about a pipe lists the zones that crowd it" with scenarios {
         "Pitch": 50 min at 70
 
     """)
+}
+
+test "a reason about turns covers zones of every priority" with scenarios {
+  zones = [zone("Beds", 6, 10, 10, 0), zone("Green", 6, 30, 30, 0, priority: 1)]
+  input = job_file("22:30", 10, zones)
+  stdout = """
+    On     Off    Min  Zone
+    22:00  22:30   30  Green
+
+    Left short:
+      "Beds" by 10 min
+
+    No timetable can fit everything:
+      Pipe "main" carries at most 10, so these zones run at most 1 at a time and take at least 40 min, but the window is 30 min.
+        "Beds": 10 min at 6
+        "Green": 30 min at 6
+
+    """
+  expect run("", input) == CommandResult { exit_code: 3, stdout }
+}
+
+test "a reason may be about just the first part of the night" with scenarios {
+  zones = [zone("Bank", 10, 20, 10, 60), zone("Green", 10, 20, 10, 60, priority: 1)]
+  input = job_file("23:20", 10, zones)
+  stdout = """
+    On     Off    Min  Zone
+    22:00  22:10   10  Green
+    22:10  22:20   10  Bank
+    23:10  23:20   10  Green
+
+    Left short:
+      "Bank" by 10 min
+
+    No timetable can fit everything:
+      Pipe "main" carries at most 10, so this much water takes at least 20 min, but only the first 19 min will do, to leave time for later runs and pauses.
+        "Bank": 10 min at 10
+        "Green": 10 min at 10
+
+    """
+  expect run("", input) == CommandResult { exit_code: 3, stdout }
+}
+
+test "a closed pipe is named as the reason, however far upstream it is" with scenarios {
+  zones = [zone("Pots", 2.5, 5, 5, 0, pipe: "beds"), zone("Verge", 10, 30, 30, 0)]
+  input =
+    job_file("22:30", 10, zones, branches: [branch("north", 0), branch("beds", 10, from: "north")])
+  stdout = """
+    On     Off    Min  Zone
+    22:00  22:30   30  Verge
+
+    Left short:
+      "Pots" by 5 min
+
+    No timetable can fit everything:
+      Zone "Pots" draws 2.5, but pipe "north" carries at most 0.
+
+    """
+  expect run("", input) == CommandResult { exit_code: 3, stdout }
 }
 
 test "a night that wasn't fitted isn't called impossible" with scenarios {
