@@ -1,28 +1,24 @@
 import ./samples {
-  Sketch, contested_night, golf_course, needs, on_one_pipe, route_of, small_park, tightest_window,
-  with_first, with_priorities,
+  ShortWindow, Sketch, contested_night, golf_course, minutes, needs, on_one_pipe, route_of,
+  small_park, tightest_window, times, with_first, with_priorities,
 }
 import ./sprinklers { Plan, Priority, Reason, plan }
-
-fn times(site: Site, window: Window) -> List<Text> {
-  plan(site, window).timetable.map(runs => runs.map(run => "{run.start}-{run.end}").join(" "))
-}
 
 test "the opening run lasts for the longest run, the total or the window, whichever is least" {
   for (total, window, expected) in [(12, 20, "0-10"), (7, 20, "0-7"), (12, 4, "0-4"), (0, 20, "")] {
     site = on_one_pipe(10, [needs(10, 60, 60, 0), needs(10, total, 10, 60)])
-    expect times(with_first(site, 1), window)[1] == expected
+    expect times(plan(with_first(site, 1), window))[1] == expected
   }
 }
 
 test "the opening run counts toward the total, and the full soak pause follows it" {
-  expect times(with_first(on_one_pipe(10, [needs(10, 15, 10, 20)]), 0), 90) == ["0-10 30-35"]
-  expect times(with_first(on_one_pipe(10, [needs(10, 15, 10, 0)]), 0), 90) == ["0-10 11-16"]
+  expect times(plan(with_first(on_one_pipe(10, [needs(10, 15, 10, 20)]), 0), 90)) == ["0-10 30-35"]
+  expect times(plan(with_first(on_one_pipe(10, [needs(10, 15, 10, 0)]), 0), 90)) == ["0-10 11-16"]
 }
 
 test "a marked zone that overloads a pipe by itself stays off" {
   site = on_one_pipe(10, [needs(10, 10, 10, 0), needs(10.001, 10, 10, 0)])
-  expect times(with_first(site, 1), 30) == ["0-10", ""]
+  expect times(plan(with_first(site, 1), 30)) == ["0-10", ""]
 }
 
 // These fit in 30 minutes only if the first zone has the first minute.
@@ -32,20 +28,20 @@ fn green_and_beds(priorities: [Priority]) -> Site {
 
 test "a night that only the mark keeps from fitting isn't called impossible" {
   site = with_first(green_and_beds([5, each(1, 5)]), 1)
-  expect times(site, 30) == ["10-20", "0-10"] and plan(site, 30).verdict == :undecided
+  expect times(plan(site, 30)) == ["10-20", "0-10"] and plan(site, 30).verdict == :undecided
 }
 
 test "the mark is set aside if it would cost a more important zone a minute" {
   site = with_first(green_and_beds([1, 9]), 1)
-  expect times(site, 30) == ["0-10 20-30", "10-20"] and plan(site, 30).verdict == :complete
-  expect times(site, 39) == ["0-10 20-30", "10-20"]
-  expect times(site, 40) == ["10-20 30-40", "0-10"]
+  expect times(plan(site, 30)) == ["0-10 20-30", "10-20"] and plan(site, 30).verdict == :complete
+  expect times(plan(site, 39)) == ["0-10 20-30", "10-20"]
+  expect times(plan(site, 40)) == ["10-20 30-40", "0-10"]
 }
 
 test "on a short night, a more important zone waits for the opening run if it can afford to" {
   zones = [needs(10, 20, 20, 30), needs(10, 30, 30, 0), needs(10, 10, 10, 30)]
   site = with_priorities(on_one_pipe(10, zones), [1, each(8, 9), 8])
-  expect times(with_first(site, 2), 30) == ["10-30", "", "0-10"]
+  expect times(plan(with_first(site, 2), 30)) == ["10-30", "", "0-10"]
 }
 
 test "on the course, a rough goes first though the fairways are short, and they lose nothing" {
@@ -82,8 +78,6 @@ fn expect_mark_works(site: Site, window: Window, marked: Size) {
     expect night.mark_set_aside is none
   }
 }
-
-type ShortWindow = Int where 1 <= it <= 90
 
 test "a marked zone that can run opens the night or is set aside, and the reasons stay the same" (
   sketch: Sketch,
@@ -177,8 +171,6 @@ test "a fully watered night stays so if any zone that already opens it is marked
 
   expect tried >= 400
 }
-
-fn minutes(night: Plan) -> List<rules.NightMinutes> { rules.minutes_by_zone(night.timetable) }
 
 test "room is looked for again if a more important zone gets more with no mark" {
   (seed, marked, window, attempts) = each((1280, 4, 38, 2), (2368, 4, 36, 5), (3039, 2, 16, 5))

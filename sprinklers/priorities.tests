@@ -1,32 +1,28 @@
 import ./samples {
-  Sketch, contested_night, needs, on_one_pipe, packed_site, pipes_of, small_park, tightest_window,
-  with_first, with_priorities,
+  ShortWindow, Sketch, contested_night, minutes, needs, on_one_pipe, packed_site, pipes_of,
+  small_park, tightest_window, with_first, with_priorities,
 }
 import ./sprinklers { plan }
 
-fn minutes(site: Site, window: Window, attempts: Attempts = 200) -> List<rules.NightMinutes> {
-  rules.minutes_by_zone(plan(site, window, attempts).timetable)
-}
-
 test "a more important zone is served first, even if that waters fewer minutes in all" {
   site = on_one_pipe(10, [needs(5, 30, 30, 0), needs(5, 30, 30, 0), needs(10, 30, 30, 0)])
-  expect minutes(with_priorities(site, [2, 2, 1]), 30) == [0, 0, 30]
-  expect minutes(with_priorities(site, [1, 1, 2]), 30) == [30, 30, 0]
+  expect minutes(plan(with_priorities(site, [2, 2, 1]), 30)) == [0, 0, 30]
+  expect minutes(plan(with_priorities(site, [1, 1, 2]), 30)) == [30, 30, 0]
 }
 
 test "a less important zone gets the water that the others can't use" {
   site = on_one_pipe(10, [needs(10, 30, 30, 0), needs(10, 30, 10, 10)])
-  expect minutes(with_priorities(site, [9, 1]), 30) == [10, 20]
+  expect minutes(plan(with_priorities(site, [9, 1]), 30)) == [10, 20]
 }
 
 test "a more important zone may run later, to make room for another" {
   site = on_one_pipe(10, [needs(10, 30, 30, 0), needs(10, 10, 10, 10), needs(10, 20, 10, 10)])
-  expect minutes(with_priorities(site, [3, 1, 2]), 30) == [0, 10, 20]
+  expect minutes(plan(with_priorities(site, [3, 1, 2]), 30)) == [0, 10, 20]
 }
 
 // Plans the job again with each number of priorities left out, as a caller would.
 fn expect_no_zone_loses(site: Site, window: Window, attempts: Attempts) {
-  with_all = minutes(site, window, attempts)
+  with_all = minutes(plan(site, window, attempts))
   for last in Set.of(site.zones.map(zone => zone.priority)) {
     var smaller = pipes_of(site), positions = List<Size>()
     for at, zone in site.zones {
@@ -36,13 +32,12 @@ fn expect_no_zone_loses(site: Site, window: Window, attempts: Attempts) {
       positions.push(at)
     }
 
-    for at, without in minutes(smaller, window, attempts) {
+    for at, without in minutes(plan(smaller, window, attempts)) {
       expect with_all[positions[at]] >= without
     }
   }
 }
 
-type ShortWindow = Int where 1 <= it <= 90
 type FewAttempts = Int where 1 <= it <= 50
 
 test "no zone loses a minute to less important ones" (

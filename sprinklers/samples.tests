@@ -1,10 +1,18 @@
-// Sites for the tests to share.
+// Sites for the tests to share, and ways to read their plans.
 
 import random
 import ./diagnosis
-import ./sprinklers { Attempts, plan }
-import ./rules { Window }
+import ./sprinklers { Attempts, Plan, plan }
+import ./rules { NightMinutes, Window }
 import ./site { Flow, Minutes, Priority, Site, Watering }
+
+// Returns the minutes that each zone gets.
+pub fn minutes(night: Plan) -> List<NightMinutes> { rules.minutes_by_zone(night.timetable) }
+
+// Returns each zone's runs, as in "0-10 30-40".
+pub fn times(night: Plan) -> List<Text> {
+  night.timetable.map(runs => runs.map(run => "{run.start}-{run.end}").join(" "))
+}
 
 pub fn needs(flow: Flow, total: Minutes, longest_run: Minutes, soak: Minutes) -> Watering {
   Watering { flow, total, longest_run, soak }
@@ -90,6 +98,9 @@ pub fn Sketch.site(self) -> Site {
 
   site
 }
+
+// A window that's short enough for a Sketch's zones to be left short.
+pub type ShortWindow = Int where 1 <= it <= 90
 
 // A generated site with any numbers that a caller could give.
 pub data FreeSketch { supply: Flow, pipes: List<(u8, Flow)>, zones: List<(u8, Watering, Priority)> }

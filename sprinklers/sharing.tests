@@ -1,21 +1,17 @@
 import random
-import ./samples { golf_course, needs, on_one_pipe, with_first, with_priorities }
+import ./samples { golf_course, minutes, needs, on_one_pipe, with_first, with_priorities }
 import ./sprinklers { Flow, plan }
-
-fn minutes(site: Site, window: Window, attempts: Attempts = 200) -> List<NightMinutes> {
-  minutes_by_zone(plan(site, window, attempts).timetable)
-}
 
 test "zones of one priority share what the more important ones leave" {
   zones = [10, 60, 20, 20].map(total => needs(10, total, total, 60))
-  expect minutes(with_priorities(on_one_pipe(10, zones), [6, 5, 5, 4]), 60) == [0, 30, 10, 20]
+  expect minutes(plan(with_priorities(on_one_pipe(10, zones), [6, 5, 5, 4]), 60)) == [0, 30, 10, 20]
 }
 
 test "a share is of what the zone could get alone, so asking for too much gains nothing" {
   greedy = each(480, 600, 1_000_000)
   lawn = needs(10, 60, 60, 0)
   zones = [needs(10, greedy, 600, 0), lawn, needs(11, 30, 30, 0), lawn, needs(10, 0, 10, 0)]
-  expect minutes(on_one_pipe(10, zones), 480) == [384, 48, 0, 48, 0]
+  expect minutes(plan(on_one_pipe(10, zones), 480)) == [384, 48, 0, 48, 0]
 }
 
 test "each crowded branch has a share of its own" {
@@ -27,35 +23,35 @@ test "each crowded branch has a share of its own" {
     }
   }
 
-  expect minutes(site, 60) == [40, 20, 30, 30]
+  expect minutes(plan(site, 60)) == [40, 20, 30, 30]
 }
 
 test "zones that take turns share the time, though the pipe is never full" {
   zones = [30, 70, 70].map(flow => needs(Flow(flow), 30, 30, 60))
-  expect minutes(with_priorities(on_one_pipe(100, zones), [9, 1, 1]), 30) == [30, 15, 15]
+  expect minutes(plan(with_priorities(on_one_pipe(100, zones), [9, 1, 1]), 30)) == [30, 15, 15]
 }
 
 test "a more important zone's runs are moved, if that leaves more for the zones that are short" {
   // The green would start first if it were alone, and the tee would then lose a whole run.
   (green, tee) = (needs(10, 10, 10, 10), needs(10, 30, 10, 10))
   site = with_priorities(on_one_pipe(10, [green, tee, needs(10, 1, 1, 0)]), [1, 2, 2])
-  expect minutes(site, 30) == [10, 19, 1]
+  expect minutes(plan(site, 30)) == [10, 19, 1]
 }
 
 test "small zones share the gap that large ones leave, at a larger share" {
   (large, small) = (needs(9, 60, 60, 60), needs(1, 40, 40, 60))
-  expect minutes(on_one_pipe(10, [large, large, small, small]), 60) == [30, 30, 30, 30]
+  expect minutes(plan(on_one_pipe(10, [large, large, small, small]), 60)) == [30, 30, 30, 30]
 }
 
 test "the others share what the opening run leaves, from the first attempt" {
   zones = [60, 120, 180, 200].map(total => needs(10, total, total, 500))
-  expect minutes(with_first(on_one_pipe(10, zones), 3), 260, attempts: each(1, 200))
+  expect minutes(plan(with_first(on_one_pipe(10, zones), 3), 260, attempts: each(1, 200)))
     == [10, 20, 30, 200]
 }
 
 test "a marked zone's later runs are shared as usual" {
   zones = [needs(10, 40, 40, 0), needs(10, 40, 10, 1)]
-  expect minutes(with_first(on_one_pipe(10, zones), 1), 60) == [30, 30]
+  expect minutes(plan(with_first(on_one_pipe(10, zones), 1), 60)) == [30, 30]
 }
 
 // Returns the fairest minutes for zones that run one at a time, by giving out a minute at a time.
@@ -86,7 +82,8 @@ test "a dozen branches, whose zones take turns, are all shared exactly" {
   }
 
   goals = dispatch.goals(site, 120)
-  expect shares.standing(site, goals, minutes(site, 120)) == shares.standing(site, goals, fairest)
+  expect shares.standing(site, goals, minutes(plan(site, 120)))
+    == shares.standing(site, goals, fairest)
 }
 
 // Returns the fewest minutes that any green, tee, fairway and rough gets.

@@ -1,10 +1,7 @@
 import ./diagnosis
 import ./samples {
-  FreeSketch, Sketch, contested_night, needs, on_one_pipe, packed_site, with_priorities,
-}
-
-fn times(night: Plan) -> List<Text> {
-  night.timetable.map(runs => runs.map(run => "{run.start}-{run.end}").join(" "))
+  FreeSketch, ShortWindow, Sketch, contested_night, needs, on_one_pipe, packed_site, times,
+  with_priorities,
 }
 
 test "a zone waters in its longest runs, with a soak between them" {
@@ -58,8 +55,6 @@ test "the largest numbers don't overflow" {
   night = plan(on_one_pipe(1_000_000, zones), 1440)
   expect night.shortfalls.sum(short => short.missing_minutes) == 2 * most - 1440
 }
-
-type ShortWindow = Int where 1 <= it <= 90
 
 test "every site gets a safe timetable, and reasons that can be put into words" (
   sketch: Sketch,
