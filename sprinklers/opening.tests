@@ -172,10 +172,26 @@ test "a fully watered night stays so if any zone that already opens it is marked
   expect tried >= 400
 }
 
+// On each of these nights, the zone at `gainer` gets more in the whole job with no mark than it was
+// served before the marked zone's priority was added. The first search for room only spares what it
+// was served, so without a second the mark would be set aside. Such nights are too rare for the
+// tests above to draw, and these were found by trying many more seeds.
+data LateGain { seed: Int, marked: Size, gainer: Size, window: Window, attempts: Attempts }
+
 test "room is looked for again if a more important zone gets more with no mark" {
-  (seed, marked, window, attempts) = each((1280, 4, 38, 2), (2368, 4, 36, 5), (3039, 2, 16, 5))
-  expect plan(with_first(small_park(seed), marked), window, attempts).mark_set_aside is none
-  expect_no_mark_costs_more_important_zones(small_park(seed), window, attempts)
+  LateGain { seed, marked, gainer, window, attempts } = each(
+    LateGain { seed: 1280, marked: 4, gainer: 6, window: 38, attempts: 2 },
+    LateGain { seed: 2368, marked: 4, gainer: 6, window: 36, attempts: 5 },
+    LateGain { seed: 3039, marked: 2, gainer: 1, window: 16, attempts: 5 },
+  )
+  site = small_park(seed)
+  more_important = site.down_to(site.zones[marked].priority - 1)
+  at = more_important.zones.find(site.zones[gainer]) else panic("the gainer is more important")
+  served = minutes(plan(more_important, window, attempts))[at]
+  expect minutes(plan(site, window, attempts))[gainer] > served
+
+  expect plan(with_first(site, marked), window, attempts).mark_set_aside is none
+  expect_no_mark_costs_more_important_zones(site, window, attempts)
 }
 
 test "if the two rules clash, no zone loses a minute to a less important one" {
