@@ -64,7 +64,7 @@ pub type Stage { pub readonly with_mark: Step, pub readonly without_mark: Step }
 
 // `job` has the zones down to `priority`, and `fit` is what `search.fit` found for it.
 pub fn Stage.new(
-  job: Site,
+  take job: Site,
   window: Window,
   attempts: Attempts,
   priority: Priority,
@@ -73,7 +73,7 @@ pub fn Stage.new(
   proved require rules.is_sound(job, window, fit.timetable)
   claim never panics
   claim terminates
-  claim identical(result.with_mark.job, job)
+  claim identical(result.with_mark.job, old job)
   claim result.with_mark.window == window and result.with_mark.priority == priority
 
   if job.first is none {
